@@ -1,0 +1,21 @@
+# Notes
+
+## Open questions
+SPEC.md is a short brief. These are the choices in it that change the answers.
+
+- **What happens where a cone leaves the side of the model?** Ground outside the model is ignored,
+  so a single row of blocks works as a cross-section. A pit that touches a side has no wall there,
+  and its model should be made wider. The other choice was to forbid digging such a block.
+- **What is a block worth?** Its metal at the call's price, less the cost of milling it, or nothing
+  if milling would lose money. The cost of mining it comes off either way.
+- **How wide is the cone?** It's round, and the model says how fast it widens. There's one slope for
+  the whole model, and blocks are square when seen from above.
+
+## Rules that must always hold
+1. No pit digs a block without digging every block in the cone above it.
+2. No pit that could be dug is worth more than the one I'm given. If another is worth the same, mine
+   is the smaller.
+3. A higher price's pit contains every lower price's pit.
+4. A pit's value and tonnage are the exact sums over the blocks inside its outline.
+5. My other calls can make an answer come sooner, but never change it.
+6. Each call that I open is answered once, from my own model.
