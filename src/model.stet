@@ -1,0 +1,71 @@
+// A block model: what's in the ground, and what each block is worth at a given metal price.
+//
+// The ranges here keep every value exact. The most that a pit can be worth is 2.5e18 cents, which
+// fits in a Money.
+import ./grid { Grid, Position }
+
+pub const max_tonnes = 1_000_000
+pub const max_metal = 1_000_000
+pub const max_price = 100_000
+pub const max_cost = 10_000
+pub const max_spread = 4
+
+pub type Money = Decimal(2)
+pub type Widths = Decimal(2)
+
+pub type Tonnes = Int where 0 <= it <= max_tonnes
+pub type Metal = Int where 0 <= it <= max_metal  // in whatever unit the price is for
+pub type Price = Money where 0 <= it <= max_price
+pub type Cost = Money where 0 <= it <= max_cost  // for a tonne
+
+// How many block widths the pit's wall steps back with each bench.
+pub type Spread = Widths where 0 < it <= max_spread
+
+pub data Costs { mining: Cost, milling: Cost }
+pub data Rock { tonnes: Tonnes, metal: Metal }
+pub data Block { at: Position, rock: Rock }
+
+const air = Rock { tonnes: 0, metal: 0 }
+
+// Rock that wouldn't pay for its milling goes to the waste dump, but still has to be mined.
+pub fn Rock.value(self, costs: Costs, price: Price) -> Money {
+  milled = price * @metal - costs.milling * @tonnes
+  max(milled, 0) - costs.mining * @tonnes
+}
+
+// All that has to be known of a model before its blocks arrive.
+pub data Header { grid: Grid, spread: Spread, costs: Costs }
+
+pub type Model {
+  pub readonly grid: Grid,
+  pub readonly spread: Spread,
+  pub readonly costs: Costs,
+  pub readonly blocks: List<Block>,  // one for each position, in the grid's order
+}
+
+// A model whose blocks are still arriving.
+pub type Upload { header: Header, rocks: List<Rock?> }
+
+pub type Misplaced = outside_model | given_twice
+
+pub fn Upload.new(header: Header) -> Upload {
+  Upload { header, rocks: List<Rock?>.filled(header.grid.block_count(), none) }
+}
+
+pub fn Upload.add(edit self, block: Block) {
+  if not @header.grid.has(block.at) { fail Misplaced.outside_model }
+  edit rock = @rocks[@header.grid.index_of(block.at)]
+  if rock is not none { fail Misplaced.given_twice }
+  rock = block.rock
+}
+
+// A block that wasn't given is air.
+pub fn Upload.finish(self) -> Model {
+  Header { grid, spread, costs } = @header
+  blocks = List.filled_by(grid.block_count(), index => Block {
+    at: grid.position_of(index),
+    rock: @rocks[index] else air,
+  })
+
+  Model { grid, spread, costs, blocks }
+}

@@ -1,0 +1,89 @@
+// The lines that clients send and receive. README.md describes them.
+import ./grid { Coordinate, Grid, Position, Side }
+import ./model { Block, Cost, Costs, Header, Metal, Model, Money, Rock, Spread, Tonnes, Widths }
+
+pub const max_line_size = 256
+
+// What's wrong with a line. The message never quotes the client's own text.
+pub data BadLine { message: Text }
+
+// model WIDTH LENGTH BENCHES spread WIDTHS mining COST milling COST
+pub fn parse_header(line: Str) -> Header {
+  ["model", width, length, benches, "spread", spread, "mining", mining, "milling", milling] =
+    line.words().list()
+      else fail expected("model WIDTH LENGTH BENCHES spread WIDTHS mining COST milling COST")
+
+  Header {
+    grid: grid_of(parse_side(width), parse_side(length), parse_side(benches)),
+    spread: parse_spread(spread),
+    costs: Costs { mining: parse_cost(mining), milling: parse_cost(milling) },
+  }
+}
+
+// Returns none for the line that ends the upload.
+pub fn parse_block(line: Str) -> Block? {
+  match line.words().list() {
+    ["end"] => none
+    ["block", x, y, bench, tonnes, metal] => Block {
+      at: Position {
+        x: parse_coordinate(x),
+        y: parse_coordinate(y),
+        bench: parse_coordinate(bench),
+      },
+      rock: Rock { tonnes: parse_tonnes(tonnes), metal: parse_metal(metal) },
+    }
+    else => fail expected("block X Y BENCH TONNES METAL, or end")
+  }
+}
+
+pub fn misplaced(reason: model.Misplaced) -> BadLine {
+  match reason {
+    :outside_model => BadLine { message: "the block is outside the model" }
+    :given_twice => BadLine { message: "the block was given before" }
+  }
+}
+
+pub fn ready_reply(model: Model) -> Text { "ready {model.blocks.size}\n" }
+
+pub fn error_reply(line_number: Int, bad: BadLine) -> Text {
+  "error line {line_number}: {bad.message}\n"
+}
+
+fn expected(form: Str) -> BadLine { BadLine { message: "expected {form}" } }
+
+fn grid_of(width: Side, length: Side, benches: Side) -> Grid {
+  if width * length * benches > grid.max_blocks {
+    fail BadLine { message: "a model may have at most {grid.max_blocks} blocks" }
+  }
+
+  Grid { width, length, benches }
+}
+
+fn parse_side(word: Str) -> Side { parse_whole(word, "a side", 1, grid.max_side) }
+
+fn parse_coordinate(word: Str) -> Coordinate {
+  parse_whole(word, "a coordinate", 0, grid.max_side - 1)
+}
+
+fn parse_tonnes(word: Str) -> Tonnes { parse_whole(word, "tonnes", 0, model.max_tonnes) }
+
+fn parse_metal(word: Str) -> Metal { parse_whole(word, "metal", 0, model.max_metal) }
+
+fn parse_whole(word: Str, what: Str, low: Int, high: Int) -> Int {
+  if word.to_int() is some(number) and low <= number <= high { return number }
+  fail BadLine { message: "{what} must be a whole number from {low} to {high}" }
+}
+
+fn parse_spread(word: Str) -> Spread {
+  if Widths.read(word) is some(widths) and Spread.of(widths) is some(spread) { return spread }
+  fail bad_decimal("the spread", "0.01", model.max_spread)
+}
+
+fn parse_cost(word: Str) -> Cost {
+  if Money.read(word) is some(amount) and Cost.of(amount) is some(cost) { return cost }
+  fail bad_decimal("a cost", "0", model.max_cost)
+}
+
+fn bad_decimal(what: Str, low: Str, high: Int) -> BadLine {
+  BadLine { message: "{what} must be from {low} to {high}, with at most two decimal places" }
+}
