@@ -2,24 +2,20 @@
 //
 // The ranges here keep every value exact. The most that a pit can be worth is 2.5e18 cents, which
 // fits in a Money.
+import ./cone { Spread, Step }
 import ./grid { Grid, Position }
 
 pub const max_tonnes = 1_000_000
 pub const max_metal = 1_000_000
 pub const max_price = 100_000
 pub const max_cost = 10_000
-pub const max_spread = 4
 
 pub type Money = Decimal(2)
-pub type Widths = Decimal(2)
 
 pub type Tonnes = Int where 0 <= it <= max_tonnes
 pub type Metal = Int where 0 <= it <= max_metal  // in whatever unit the price is for
 pub type Price = Money where 0 <= it <= max_price
 pub type Cost = Money where 0 <= it <= max_cost  // for a tonne
-
-// How many block widths the pit's wall steps back with each bench.
-pub type Spread = Widths where 0 < it <= max_spread
 
 pub data Costs { mining: Cost, milling: Cost }
 pub data Rock { tonnes: Tonnes, metal: Metal }
@@ -41,6 +37,7 @@ pub type Model {
   pub readonly spread: Spread,
   pub readonly costs: Costs,
   pub readonly blocks: List<Block>,  // one for each position, in the grid's order
+  pub readonly steps: List<Step>,    // the cone's basic steps
 }
 
 // A model whose blocks are still arriving.
@@ -67,5 +64,5 @@ pub fn Upload.finish(self) -> Model {
     rock: @rocks[index] else air,
   })
 
-  Model { grid, spread, costs, blocks }
+  Model { grid, spread, costs, blocks, steps: cone.basic_steps(grid, spread) }
 }

@@ -1,6 +1,7 @@
 // The lines that clients send and receive. README.md describes them.
+import ./cone { Spread, Widths }
 import ./grid { Coordinate, Grid, Position, Side }
-import ./model { Block, Cost, Costs, Header, Metal, Model, Money, Rock, Spread, Tonnes, Widths }
+import ./model { Block, Cost, Costs, Header, Metal, Model, Money, Rock, Tonnes }
 
 pub const max_line_size = 256
 
@@ -76,7 +77,7 @@ fn parse_whole(word: Str, what: Str, low: Int, high: Int) -> Int {
 
 fn parse_spread(word: Str) -> Spread {
   if Widths.read(word) is some(widths) and Spread.of(widths) is some(spread) { return spread }
-  fail bad_decimal("the spread", "0.01", model.max_spread)
+  fail bad_decimal("the spread", "0.01", cone.max_spread)
 }
 
 fn parse_cost(word: Str) -> Cost {
