@@ -66,3 +66,11 @@ pub fn Upload.finish(self) -> Model {
 
   Model { grid, spread, costs, blocks, steps: cone.basic_steps(grid, spread) }
 }
+
+// A block's score is its value, scaled up, less one. The scale is more than the number of blocks,
+// so the pit with the highest score is the most valuable one, and the smallest if there's a tie.
+pub const score_scale = grid.max_blocks + 1
+
+pub fn Model.score(self, index: Size, price: Price) -> i128 {
+  i128(@blocks[index].rock.value(@costs, price).units) * score_scale - 1
+}

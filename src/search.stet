@@ -1,0 +1,145 @@
+// The search for the best pit at one price. It finds a maximum flow by the lowest-label pseudoflow
+// algorithm (Hochbaum, 2008), and can be stopped and resumed.
+//
+// A tree of blocks with a surplus looks for a block that it needs in a tree with a deficit, and
+// pays toward it. When no surplus can reach a deficit, the trees with a surplus are the pit.
+import ./forest { Forest, NodeId, no_node }
+import ./model { Model, Price }
+import ./outline { Outline }
+
+// A lower limit on the number of arcs from a block to a deficit. Labels never fall from a root
+// toward its leaves, and a root with a deficit has the label 0.
+type Label = i32
+
+pub type Search {
+  pub readonly price: Price,
+  forest: Forest,
+  labels: List<Label>,
+  label_counts: List<Int> = [],
+  roots_by_label: List<Deque<NodeId>> = [],  // the roots that have a surplus
+  lowest: Label = 0,  // No root with a surplus has a lower label.
+  next_steps: List<u16>,  // for each block, the first basic step that's untried at its label
+  effort_left: Int = 0,
+}
+
+pub fn Search.new(model: Model, price: Price) -> Search {
+  size = model.blocks.size
+  var search = Search {
+    price,
+    forest: Forest(size, index => model.score(index, price)),
+    labels: List<Label>.filled(size, 0),
+    label_counts: [size],
+    roots_by_label: [Deque()],
+    next_steps: List<u16>.filled(size, 0),
+  }
+
+  for node in 0..i32(size) {
+    if search.forest.has_surplus(node) { search.enqueue(node) }
+  }
+
+  search
+}
+
+// Searches on until it has looked at about `effort` blocks. Returns true if the pit has been found.
+pub fn Search.advance(edit self, model: Model, effort: Int) -> Bool {
+  @effort_left = effort
+  var new_surpluses = List<NodeId>()
+  while @effort_left > 0 {
+    root = @take_lowest_root() else return true
+    if @find_needed_block(model, root) is some((lower, upper)) {
+      @effort_left -= @forest.merge(lower, upper, edit new_surpluses)
+      while new_surpluses.pop() is some(node) { @enqueue(node) }
+    } else {
+      @enqueue(root)
+    }
+  }
+
+  false
+}
+
+// The best pit, once `advance` has returned true.
+pub fn Search.outline(self, model: Model) -> Outline {
+  var outline = Outline.level(model.grid, 0)
+  for index, label in @labels {
+    if label >= @lowest { outline.dig_to(model.blocks[index].at) }
+  }
+
+  outline
+}
+
+fn Search.enqueue(edit self, root: NodeId) {
+  @roots_by_label[@labels[root]].push_back(root)
+  @lowest = min(@lowest, @labels[root])
+}
+
+// Returns none if no surplus can reach a deficit, because there are none or a label between them
+// is unused. The pit is then the blocks whose labels are `lowest` or more.
+fn Search.take_lowest_root(edit self) -> NodeId? {
+  while @lowest < @roots_by_label.size and @roots_by_label[@lowest].is_empty() { @lowest += 1 }
+  if @lowest == @roots_by_label.size { return none }
+  if @lowest > 0 and @label_counts[@lowest - 1] == 0 { return none }
+  @roots_by_label[@lowest].pop_front()
+}
+
+// Walks the nodes that share the root's label, and returns one of them with a block that it needs
+// whose label is one less. Each branch that has no such node is relabeled on the way.
+fn Search.find_needed_block(edit self, model: Model, root: NodeId) -> (NodeId, NodeId)? {
+  label = @labels[root]
+  var node = root
+  loop {
+    if label > 0 and @scan_cone(model, node, label - 1) is some(upper) { return (node, upper) }
+
+    var next = @first_with_label(@forest.first_child(node), label)
+    while next == no_node {
+      @relabel(node)
+      if node == root { return none }
+      next = @first_with_label(@forest.next_sibling(node), label)
+      node = @forest.parent(node)
+    }
+
+    node = next
+  }
+}
+
+fn Search.scan_cone(edit self, model: Model, node: NodeId, wanted: Label) -> NodeId? {
+  (at, grid) = (model.blocks[node].at, model.grid)
+  for index in Int(@next_steps[node])..model.steps.size {
+    step = model.steps[index]
+    if step.up > at.bench { break }
+    @effort_left -= 1
+    if not (0 <= at.x + step.dx < grid.width and 0 <= at.y + step.dy < grid.length) { continue }
+
+    upper = node + step.dx + (step.dy - step.up * grid.length) * grid.width
+    if @labels[upper] == wanted {
+      @next_steps[node] = u16(index)
+      return i32(upper)
+    }
+  }
+
+  @next_steps[node] = u16(model.steps.size)
+  none
+}
+
+fn Search.first_with_label(edit self, sibling: NodeId, label: Label) -> NodeId {
+  var node = sibling
+  while node != no_node and @labels[node] != label {
+    node = @forest.next_sibling(node)
+    @effort_left -= 1
+  }
+
+  node
+}
+
+fn Search.relabel(edit self, node: NodeId) {
+  label = @labels[node] + 1
+  if label == @label_counts.size {
+    @label_counts.push(0)
+    @roots_by_label.push(Deque())
+  }
+
+  @label_counts[label - 1] -= 1
+  @label_counts[label] += 1
+  @labels[node] = label
+  @next_steps[node] = 0
+  @effort_left -= 1
+}
