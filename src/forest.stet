@@ -20,6 +20,9 @@ type Node {
   previous_sibling: NodeId = no_node,
 }
 
+// The flow on one arc.
+pub data Payment { lower: Size, upper: Size, amount: i128 }
+
 pub type Forest { nodes: List<Node> }
 
 // Every node starts as a tree of its own, with no flow.
@@ -35,6 +38,23 @@ pub fn Forest.next_sibling(self, node: NodeId) -> NodeId { @nodes[node].next_sib
 
 pub fn Forest.has_surplus(self, node: NodeId) -> Bool {
   @nodes[node].parent == no_node and @nodes[node].mass > 0
+}
+
+pub fn Forest.payments(self) -> List<Payment> {
+  var payments = List<Payment>()
+  for index, node in @nodes {
+    if node.parent == no_node { continue }
+    parent = Int(node.parent)
+    payments.push(
+      if parent < index {
+        Payment { lower: index, upper: parent, amount: node.mass }
+      } else {
+        Payment { lower: parent, upper: index, amount: -node.mass }
+      }
+    )
+  }
+
+  payments
 }
 
 // Hangs the tree of `lower` from `upper`, which is in another tree, and sends its surplus toward

@@ -1,4 +1,5 @@
 // The shape of a pit, as the number of benches that are dug in each column of blocks.
+import ./cone { Spread }
 import ./grid { Grid, Position }
 
 pub type Depth = u8 where it <= grid.max_side
@@ -15,4 +16,42 @@ pub fn Outline.holds(self, at: Position) -> Bool { at.bench < @rows[at.y][at.x] 
 pub fn Outline.dig_to(edit self, at: Position) {
   edit depth = @rows[at.y][at.x]
   depth = max(depth, u8(at.bench + 1))
+}
+
+pub fn Outline.fits(self, grid: Grid) -> Bool {
+  @rows.size == grid.length
+    and @rows.all(row => row.size == grid.width and row.all(depth => depth <= grid.benches))
+}
+
+// Whether no dug block has an undug one in its cone. This goes by the cone itself, and not by its
+// basic steps, so that it would catch a mistake in those.
+pub fn Outline.is_stable(self, grid: Grid, spread: Spread) -> Bool {
+  require @fits(grid)
+
+  for y in 0..grid.length {
+    for x in 0..grid.width {
+      // The cone of a column's deepest block holds the cones of all the others.
+      depth = Int(@rows[y][x])
+      if depth > 0 and not @clears_cone(grid, spread, Position { x, y, bench: depth - 1 }) {
+        return false
+      }
+    }
+  }
+
+  true
+}
+
+fn Outline.clears_cone(self, grid: Grid, spread: Spread, lower: Position) -> Bool {
+  reach = spread.units * lower.bench / 100
+  for y in max(lower.y - reach, 0)..min(lower.y + reach + 1, grid.length) {
+    for x in max(lower.x - reach, 0)..min(lower.x + reach + 1, grid.width) {
+      // If the cone misses a column's top undug block, it misses those below it too.
+      bench = Int(@rows[y][x])
+      if bench < lower.bench and cone.needs(spread, lower, Position { x, y, bench }) {
+        return false
+      }
+    }
+  }
+
+  true
 }

@@ -6,6 +6,7 @@
 import ./forest { Forest, NodeId, no_node }
 import ./model { Model, Price }
 import ./outline { Outline }
+import ./pit { Proposal }
 
 // A lower limit on the number of arcs from a block to a deficit. Labels never fall from a root
 // toward its leaves, and a root with a deficit has the label 0.
@@ -57,14 +58,14 @@ pub fn Search.advance(edit self, model: Model, effort: Int) -> Bool {
   false
 }
 
-// The best pit, once `advance` has returned true.
-pub fn Search.outline(self, model: Model) -> Outline {
+// The best pit and the flow that shows it, once `advance` has returned true.
+pub fn Search.proposal(self, model: Model) -> Proposal {
   var outline = Outline.level(model.grid, 0)
   for index, label in @labels {
     if label >= @lowest { outline.dig_to(model.blocks[index].at) }
   }
 
-  outline
+  Proposal { outline, payments: @forest.payments() }
 }
 
 fn Search.enqueue(edit self, root: NodeId) {

@@ -4,8 +4,8 @@ import ./reference { SmallPrice, SmallSide, TinySide, random_model }
 
 fn dug_by(take search: Search, model: Model, effort: Int) -> List<Bool> {
   while not search.advance(model, effort) {}
-  outline = search.outline(model)
-  model.blocks.map(block => outline.holds(block.at))
+  found = pit.certify(model, search.price, search.proposal(model)) else panic("it was refused")
+  model.blocks.map(block => found.outline.holds(block.at))
 }
 
 test "it finds the pit that trying every set of blocks does" (
