@@ -1,4 +1,4 @@
 # Open Pit Outlines
 
-A TCP server that finds the most valuable open pit in a block model. So far it only takes a model's
-upload.
+A TCP server that finds the most valuable open pit in a block model. So far it answers one call at a
+time.

@@ -8,6 +8,11 @@ const section = header
   + "block 0 0 0 100 0\nblock 1 0 0 100 0\nblock 2 0 0 100 0\nblock 3 0 0 100 0\n"
   + "block 1 0 1 100 80\nblock 2 0 1 100 40\nend\n"
 
+// The richer block and its cone break even at 20.00, and the other block then does at 30.00.
+const empty_pit = "pit 20.00 tonnes 0 value 0.00\n0 0 0 0 0\n"
+const small_pit = "pit 30.00 tonnes 400 value 800.00\n1 2 1 0 0\n"
+const large_pit = "pit 30.01 tonnes 600 value 801.20\n1 2 2 1 0\n"
+
 fn with_server(scenario: fn()) {
   scenarios.run(main, settings: ["--listen", "127.0.0.1:8090"], scenario)
 }
@@ -54,6 +59,40 @@ test "a bad upload is refused with its line, and the connection is closed" with 
     ] {
       reply = write_bytes("client-{i}", lines, 1s)
       expect reply.bytes().utf8_lossy() == "error {error}\n"
+      expect reply.is_closed()
+    }
+  })
+}
+
+test "a call returns its pit, and a tie goes to the smaller one" with scenarios {
+  with_server(() => {
+    expect send("a", section) == "ready 10\n"
+    expect send("a", "price 20\n") == empty_pit
+    expect send("a", "price 30.01\n") == large_pit
+    expect send("a", "price 30\n") == small_pit
+  })
+}
+
+test "an outline has a line for each row, and counts the air that it passes through"
+    with scenarios {
+  with_server(() => {
+    upload = "model 4 3 2 spread 1 mining 1 milling 0\nblock 2 0 1 7 5\nend\n"
+    expect send("a", upload + "price 2\n")
+      == "ready 24\npit 2.00 tonnes 7 value 3.00\n0 1 2 1\n0 0 1 0\n0 0 0 0\n"
+  })
+}
+
+test "a bad call closes the connection, after the calls before it are answered" with scenarios {
+  with_server(() => {
+    bad_price = "a price must be from 0 to 100000, with at most two decimal places"
+    for i, (line, error) in [
+      ("price -1", bad_price),
+      ("price 1.005", bad_price),
+      ("price 100000.01", bad_price),
+      ("price", "expected price PRICE"),
+    ] {
+      reply = write_bytes("client-{i}", "{section}price 30\n{line}\nprice 20\n", 1s)
+      expect reply.bytes().utf8_lossy() == "ready 10\n{small_pit}error line 10: {error}\n"
       expect reply.is_closed()
     }
   })

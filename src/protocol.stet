@@ -1,7 +1,8 @@
 // The lines that clients send and receive. README.md describes them.
 import ./cone { Spread, Widths }
 import ./grid { Coordinate, Grid, Position, Side }
-import ./model { Block, Cost, Costs, Header, Metal, Model, Money, Rock, Tonnes }
+import ./model { Block, Cost, Costs, Header, Metal, Model, Money, Price, Rock, Tonnes }
+import ./pit { Pit }
 
 pub const max_line_size = 256
 
@@ -37,6 +38,13 @@ pub fn parse_block(line: Str) -> Block? {
   }
 }
 
+// price PRICE
+pub fn parse_call(line: Str) -> Price {
+  ["price", word] = line.words().list() else fail expected("price PRICE")
+  if Money.read(word) is some(amount) and Price.of(amount) is some(price) { return price }
+  fail bad_decimal("a price", "0", model.max_price)
+}
+
 pub fn misplaced(reason: model.Misplaced) -> BadLine {
   match reason {
     :outside_model => BadLine { message: "the block is outside the model" }
@@ -45,6 +53,17 @@ pub fn misplaced(reason: model.Misplaced) -> BadLine {
 }
 
 pub fn ready_reply(model: Model) -> Text { "ready {model.blocks.size}\n" }
+
+// A line of totals, and then a line of depths for each row of the model.
+pub fn pit_reply(pit: Pit) -> Text {
+  var reply = "pit {pit.price} tonnes {pit.tonnes} value {pit.value}\n"
+  for row in pit.outline.rows {
+    reply.add(row.map(depth => "{depth}").join(" "))
+    reply.add("\n")
+  }
+
+  reply
+}
 
 pub fn error_reply(line_number: Int, bad: BadLine) -> Text {
   "error line {line_number}: {bad.message}\n"

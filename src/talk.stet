@@ -1,9 +1,13 @@
-// Handles one connection, which uploads a model. The model is never seen by another connection.
+// Handles one connection, which uploads a model and then asks for its pits. The model is never
+// seen by another connection.
+import cores
 import net
 import tasks
 import server/listener
-import ./model { Model, Upload }
+import ./model { Model, Price, Upload }
+import ./pit { Pit }
 import ./protocol { BadLine, max_line_size }
+import ./search { Search }
 
 pub const options: listener.Options = listener.Options {
   idle_timeout: 10m,  // The model is lost with the connection, so leave people time to think.
@@ -27,11 +31,13 @@ pub fn handle_connection(edit connection: listener.Connection) {
   connection.mark_idle()
 
   // A bad line closes the connection, since the client may be speaking some other protocol.
-  model = receive_model(edit connection, edit input) catch BadLine(bad) {
-    return connection.send(protocol.error_reply(input.line_number, bad))
+  {
+    model = receive_model(edit connection, edit input)
+    connection.send(protocol.ready_reply(model))
+    answer_calls(edit connection, edit input, model)
+  } catch BadLine(bad) {
+    connection.send(protocol.error_reply(input.line_number, bad))
   }
-
-  connection.send(protocol.ready_reply(model))
 }
 
 fn receive_model(edit connection: listener.Connection, edit input: Input) -> Model {
@@ -41,6 +47,22 @@ fn receive_model(edit connection: listener.Connection, edit input: Input) -> Mod
   }
 
   upload.finish()
+}
+
+fn answer_calls(edit connection: listener.Connection, edit input: Input, model: Model) {
+  loop {
+    connection.mark_idle()
+    price = protocol.parse_call(input.next(edit connection))
+    connection.flush()
+    found = cores.compute(() => best_pit(model, price)) else fail listener.EndReason.aborted
+    connection.send(protocol.pit_reply(found))
+  }
+}
+
+fn best_pit(model: Model, price: Price) -> Pit {
+  var search = Search(model, price)
+  while not search.advance(model, Int.max_value()) {}
+  pit.certify(model, price, search.proposal(model)) else panic("a search ended with a wrong pit")
 }
 
 // The listener calls this whenever a connection ends, unless handle_connection returned normally.
