@@ -13,7 +13,7 @@ pub const no_node: NodeId = -1
 type Node {
   // The total score of this node and its descendants. That's what it pays a parent that's above
   // it, or if negative, what it's paid by a parent that's below it. A root's is its tree's surplus.
-  mass: i128,
+  mass: i128 = 0,
   parent: NodeId = no_node,
   first_child: NodeId = no_node,
   next_sibling: NodeId = no_node,
@@ -26,9 +26,7 @@ pub data Payment { lower: Size, upper: Size, amount: i128 }
 pub type Forest { nodes: List<Node> }
 
 // Every node starts as a tree of its own, with no flow.
-pub fn Forest.new(size: Size, score_of: fn(Size) -> i128) -> Forest {
-  Forest { nodes: List.filled_by(size, index => Node { mass: score_of(index) }) }
-}
+pub fn Forest.new(size: Size) -> Forest { Forest { nodes: List.filled(size, Node {}) } }
 
 pub fn Forest.parent(self, node: NodeId) -> NodeId { @nodes[node].parent }
 
@@ -77,6 +75,35 @@ pub fn Forest.merge(
 
     (node, new_parent, mass) = (old_parent, node, -old_mass)
     visits += 1
+  }
+}
+
+// Takes a node out of the forest. Call `reweigh` before the forest is used again.
+pub fn Forest.isolate(edit self, node: NodeId) {
+  if @nodes[node].parent != no_node { @detach(node) }
+  while @nodes[node].first_child != no_node { @detach(@nodes[node].first_child) }
+}
+
+// Works out the masses of `members`, which have to be whole trees. A branch keeps its link, and so
+// the work that went into finding it, unless its money would now have to flow downward.
+pub fn Forest.reweigh(edit self, members: [NodeId], score_of: fn(NodeId) -> i128) {
+  for node in members { @nodes[node].mass = score_of(node) }
+
+  var top_down = members.filter(node => @nodes[node].parent == no_node), done = 0
+  while done < top_down.size {
+    var child = @nodes[top_down[done]].first_child
+    while child != no_node {
+      top_down.push(child)
+      child = @nodes[child].next_sibling
+    }
+
+    done += 1
+  }
+
+  for node in reverse top_down {
+    Node { mass, parent, .. } = @nodes[node]
+    if parent == no_node { continue }
+    if @has_valid_flow(node) { @nodes[parent].mass += mass } else { @detach(node) }
   }
 }
 

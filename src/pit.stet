@@ -1,5 +1,6 @@
 // A finished pit. Nothing that a search says is trusted: the only way to make a Pit is to check the
 // search's flow, which is far simpler than finding it.
+import ./bounds { Bounds }
 import ./cone
 import ./forest { Payment }
 import ./model { Model, Money, Price }
@@ -18,13 +19,19 @@ pub data Proposal { outline: Outline, payments: List<Payment> }
 //
 // Any pit that digs a block also digs the blocks that it pays, so payments can't lower a pit's
 // score. If they leave no debt inside this pit and no surplus outside it, no other pit can beat it.
-pub fn certify(model: Model, price: Price, proposal: Proposal) -> Pit? {
+// Blocks that the bounds decide only have to be on the side that the bounds say.
+pub fn certify(model: Model, price: Price, bounds: Bounds, proposal: Proposal) -> Pit? {
   outline = proposal.outline
   if not outline.fits(model.grid) or not outline.is_stable(model.grid, model.spread) { return none }
 
   balances = try balances_after(model, price, proposal)
   for index, block in model.blocks {
-    is_settled = if outline.holds(block.at) { balances[index] >= 0 } else { balances[index] <= 0 }
+    is_dug = outline.holds(block.at)
+    is_settled = match bounds.verdict(block.at) {
+      some(verdict) => is_dug == verdict
+      none => if is_dug { balances[index] >= 0 } else { balances[index] <= 0 }
+    }
+
     if not is_settled { return none }
   }
 

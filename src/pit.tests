@@ -15,9 +15,14 @@ fn section() -> Model {
 }
 
 // Each payment is just enough to remove one block of waste.
-fn check(price: Price, depths: List<outline.Depth>, payments: [(Size, Size)]) -> Pit? {
+fn check(
+  price: Price,
+  depths: List<outline.Depth>,
+  payments: [(Size, Size)],
+  finished: [Pit] = [],
+) -> Pit? {
   amount = i128(100 * score_scale + 1)
-  certify(section(), price, Proposal {
+  certify(section(), price, Bounds(section(), price, finished), Proposal {
     outline: Outline { rows: [depths] },
     payments: payments.map(((lower, upper)) => Payment { lower, upper, amount }),
   })
@@ -49,4 +54,12 @@ test "payments can't hide a worse pit" {
   // Block 6 needs block 3, but can't be paid by it.
   refund = Payment { lower: 6, upper: 3, amount: -1 }
   expect not is_allowed(section(), Outline { rows: [[0, 0, 0, 0]] }, refund)
+}
+
+test "a block that another pit decides needs no payments, but has to be on the right side" {
+  at_5 = check(5, [1, 2, 1, 0], stripping) else panic("it was refused")
+  expect check(9, [1, 2, 1, 0], [], [at_5])?.value == 5
+  expect check(9, [0, 0, 0, 0], [], [at_5]) is none
+  expect check(4.5, [1, 2, 1, 1], stripping, [at_5]) is none
+  expect check(4, [1, 2, 1, 0], stripping, [at_5]) is none
 }

@@ -1,19 +1,22 @@
 // The search for the best pit at one price. It finds a maximum flow by the lowest-label pseudoflow
-// algorithm (Hochbaum, 2008), and can be stopped and resumed.
+// algorithm (Hochbaum, 2008), and can be stopped, narrowed and resumed.
 //
 // A tree of blocks with a surplus looks for a block that it needs in a tree with a deficit, and
 // pays toward it. When no surplus can reach a deficit, the trees with a surplus are the pit.
+import ./bounds { Bounds }
 import ./forest { Forest, NodeId, no_node }
 import ./model { Model, Price }
-import ./outline { Outline }
 import ./pit { Proposal }
 
 // A lower limit on the number of arcs from a block to a deficit. Labels never fall from a root
 // toward its leaves, and a root with a deficit has the label 0.
 type Label = i32
 
+const decided: Label = -1  // the label of a block that the bounds have taken out of the search
+
 pub type Search {
   pub readonly price: Price,
+  pub readonly undecided: List<NodeId>,  // the blocks that are still being searched
   forest: Forest,
   labels: List<Label>,
   label_counts: List<Int> = [],
@@ -23,22 +26,54 @@ pub type Search {
   effort_left: Int = 0,
 }
 
-pub fn Search.new(model: Model, price: Price) -> Search {
+pub fn Search.new(model: Model, price: Price, bounds: Bounds) -> Search {
   size = model.blocks.size
   var search = Search {
     price,
-    forest: Forest(size, index => model.score(index, price)),
-    labels: List<Label>.filled(size, 0),
-    label_counts: [size],
-    roots_by_label: [Deque()],
+    undecided: List<NodeId>(),
+    forest: Forest(size),
+    labels: List<Label>.filled(size, decided),
     next_steps: List<u16>.filled(size, 0),
   }
 
-  for node in 0..i32(size) {
-    if search.forest.has_surplus(node) { search.enqueue(node) }
+  for index, block in model.blocks {
+    if bounds.verdict(block.at) is none { search.undecided.push(i32(index)) }
   }
 
+  search.restart_labels(model)
   search
+}
+
+// Drops the blocks that tighter bounds decide. The flow among the others is kept.
+pub fn Search.narrow(edit self, model: Model, bounds: Bounds) {
+  dropped = @undecided.filter(node => bounds.verdict(model.blocks[node].at) is not none)
+  if dropped.is_empty() { return }
+
+  for node in dropped {
+    @forest.isolate(node)
+    @labels[node] = decided
+  }
+
+  @undecided.retain(node => @labels[node] != decided)
+  @restart_labels(model)
+}
+
+// Dropping a block can leave a deficit anywhere, so no label from before that can be relied on.
+fn Search.restart_labels(edit self, model: Model) {
+  @forest.reweigh(@undecided, node => model.score(node, @price))
+  for node in @undecided {
+    @labels[node] = 0
+    @next_steps[node] = 0
+  }
+
+  var roots = Deque<NodeId>()
+  for node in @undecided {
+    if @forest.has_surplus(node) { roots.push_back(node) }
+  }
+
+  @roots_by_label = [roots]
+  @label_counts = [@undecided.size]
+  @lowest = 0
 }
 
 // Searches on until it has looked at about `effort` blocks. Returns true if the pit has been found.
@@ -58,11 +93,12 @@ pub fn Search.advance(edit self, model: Model, effort: Int) -> Bool {
   false
 }
 
-// The best pit and the flow that shows it, once `advance` has returned true.
-pub fn Search.proposal(self, model: Model) -> Proposal {
-  var outline = Outline.level(model.grid, 0)
-  for index, label in @labels {
-    if label >= @lowest { outline.dig_to(model.blocks[index].at) }
+// The best pit and the flow that shows it, once `advance` has returned true. `bounds` are the
+// last that the search was given.
+pub fn Search.proposal(self, model: Model, bounds: Bounds) -> Proposal {
+  var outline = bounds.inner
+  for node in @undecided {
+    if @labels[node] >= @lowest { outline.dig_to(model.blocks[node].at) }
   }
 
   Proposal { outline, payments: @forest.payments() }

@@ -1,10 +1,20 @@
 import ./cone { Spread }
 import ./grid { Grid }
+import ./pit { Pit }
 import ./reference { SmallPrice, SmallSide, TinySide, random_model }
 
-fn dug_by(take search: Search, model: Model, effort: Int) -> List<Bool> {
+fn finish(take search: Search, model: Model, bounds: Bounds, effort: Int) -> Pit {
   while not search.advance(model, effort) {}
-  found = pit.certify(model, search.price, search.proposal(model)) else panic("it was refused")
+  pit.certify(model, search.price, bounds, search.proposal(model, bounds))
+    else panic("it was refused")
+}
+
+fn found_alone(model: Model, price: Price, effort: Int = 1_000_000) -> Pit {
+  bounds = Bounds(model, price, [])
+  finish(Search(model, price, bounds), model, bounds, effort)
+}
+
+fn dug_by(model: Model, found: Pit) -> List<Bool> {
   model.blocks.map(block => found.outline.holds(block.at))
 }
 
@@ -24,8 +34,7 @@ test "it finds the pit that trying every set of blocks does" (
 
   model = random_model(grid, spread, seed)
   price = Price(dollars)
-  expect dug_by(Search(model, price), model, 1_000_000)
-    == reference.best_by_trying_all(model, price)
+  expect dug_by(model, found_alone(model, price)) == reference.best_by_trying_all(model, price)
 }
 
 test "it finds the pit that the graph library does, however often it's stopped" (
@@ -39,6 +48,33 @@ test "it finds the pit that the graph library does, however often it's stopped" 
 ) {
   model = random_model(Grid { width, length, benches }, spread, seed)
   price = Price(dollars)
-  expect dug_by(Search(model, price), model, Int(effort) + 1)
+  expect dug_by(model, found_alone(model, price, Int(effort) + 1))
     == reference.best_by_library(model, price)
+}
+
+test "narrowing a search at any point leaves just the blocks between two pits, and the same answer" (
+  width: SmallSide,
+  benches: SmallSide,
+  spread: Spread,
+  seed: u32,
+  dollars: SmallPrice,
+  others: List<(SmallPrice, u8)>,
+) {
+  model = random_model(Grid { width, length: 5, benches }, spread, seed)
+  price = Price(dollars)
+  var finished = List<Pit>(), search = Search(model, price, Bounds(model, price, []))
+  var inner_size = 0, outer_size = model.blocks.size
+  for (other_dollars, effort) in others {
+    _ = search.advance(model, 4 * Int(effort))
+    other = found_alone(model, Price(other_dollars))
+    size = dug_by(model, other).count(is_dug => is_dug)
+    if other_dollars <= dollars { inner_size = max(inner_size, size) }
+    if other_dollars >= dollars { outer_size = min(outer_size, size) }
+
+    finished.push(other)
+    search.narrow(model, Bounds(model, price, finished))
+    expect search.undecided.size == outer_size - inner_size
+  }
+
+  expect finish(search, model, Bounds(model, price, finished), 100) == found_alone(model, price)
 }

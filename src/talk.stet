@@ -4,6 +4,7 @@ import cores
 import net
 import tasks
 import server/listener
+import ./bounds { Bounds }
 import ./model { Model, Price, Upload }
 import ./pit { Pit }
 import ./protocol { BadLine, max_line_size }
@@ -60,9 +61,11 @@ fn answer_calls(edit connection: listener.Connection, edit input: Input, model: 
 }
 
 fn best_pit(model: Model, price: Price) -> Pit {
-  var search = Search(model, price)
+  bounds = Bounds(model, price, [])
+  var search = Search(model, price, bounds)
   while not search.advance(model, Int.max_value()) {}
-  pit.certify(model, price, search.proposal(model)) else panic("a search ended with a wrong pit")
+  pit.certify(model, price, bounds, search.proposal(model, bounds))
+    else panic("a search ended with a wrong pit")
 }
 
 // The listener calls this whenever a connection ends, unless handle_connection returned normally.
