@@ -1,0 +1,86 @@
+// One model, and all the calls that have been opened on it.
+//
+// The work goes in rounds. In each, a few searches are narrowed by the pits that have been found so
+// far, and then advance side by side on the helper threads.
+import cores
+import ./bounds { Bounds }
+import ./model { Model, Price }
+import ./pit { Pit }
+import ./search { Search }
+
+pub const max_calls = 500
+
+// Each search takes memory for every block, and one that starts later starts narrower.
+const max_running = 4
+
+pub type Study {
+  pub readonly model: Model,
+  waiting: List<Price> = [],  // in rising order
+  running: List<Call> = [],
+  finished: List<Pit> = [],
+}
+
+// A call gets its search in its first round.
+type Call { price: Price, search: Frozen<Search>? = none }
+
+// `searched` is the number of blocks that other calls' pits had left undecided at the end.
+pub data Answer { pit: Pit, searched: Size }
+
+type Progress = paused(Frozen<Search>) | found(Answer)
+
+pub data TooManyCalls {}
+
+pub fn Study.new(take model: Model) -> Study { Study { model } }
+
+pub fn Study.has_open_calls(self) -> Bool { not @waiting.is_empty() or not @running.is_empty() }
+
+pub fn Study.open(edit self, price: Price) {
+  if @waiting.size + @running.size + @finished.size >= max_calls { fail TooManyCalls {} }
+  @waiting.insert(@waiting.partition_point(other => other <= price), price)
+}
+
+// Gives each running search about `effort` blocks to look at, and returns those that finish.
+pub fn Study.run_round(edit self, effort: Int) -> List<Answer> {
+  while @running.size < max_running and not @waiting.is_empty() {
+    @running.push(Call { price: @waiting.remove(@next_to_start()) })
+  }
+
+  progress = cores.map(@running, call => advance(@model, @finished, call, effort))
+
+  var answers = List<Answer>(), unfinished = List<Call>()
+  for index, call in @running {
+    match progress[index] {
+      :paused(search) => unfinished.push(Call { price: call.price, search })
+      :found(answer) => answers.push(answer)
+    }
+  }
+
+  @running = unfinished
+  for answer in answers { @finished.push(answer.pit) }
+  answers
+}
+
+// The calls that have started cut the waiting ones into runs. This picks the middle of the longest
+// run, whose answer narrows the most others.
+fn Study.next_to_start(self) -> Size {
+  started = @running.map(call => call.price) + @finished.map(pit => pit.price)
+  runs = @waiting.chunks_by(price => started.count(other => other < price)).list()
+  longest = runs.find_max_by(run => run.size) else panic("a call is waiting")
+  runs[..longest].sum(run => run.size) + runs[longest].size / 2
+}
+
+fn advance(model: Model, finished: [Pit], call: Call, effort: Int) -> Progress {
+  bounds = Bounds(model, call.price, finished)
+  var search = if call.search is some(paused) {
+    paused.value
+  } else {
+    Search(model, call.price, bounds)
+  }
+
+  search.narrow(model, bounds)
+  if not search.advance(model, effort) { return :paused(Frozen.of(search)) }
+
+  found = pit.certify(model, call.price, bounds, search.proposal(model, bounds))
+    else panic("a search ended with a pit that its flow doesn't support")
+  :found(Answer { pit: found, searched: search.undecided.size })
+}

@@ -1,0 +1,82 @@
+import ./cone { Spread }
+import ./grid { Grid }
+import ./model { Block }
+import ./reference { SmallPrice, SmallSide, random_model }
+
+type Action = open(SmallPrice) | run(u8)
+
+fn run_to_end(edit study: Study, effort: Int) -> List<Answer> {
+  var answers = List<Answer>()
+  while study.has_open_calls() { answers.append(study.run_round(effort)) }
+  answers
+}
+
+fn deposit() -> Model {
+  random_model(Grid { width: 12, length: 12, benches: 6 }, 1, 3)
+}
+
+test "however calls and rounds interleave, each call gets its own best pit, once" (
+  width: SmallSide,
+  benches: SmallSide,
+  spread: Spread,
+  seed: u32,
+  actions: List<Action>,
+) {
+  model = random_model(Grid { width, length: 3, benches }, spread, seed)
+  var study = Study(model), asked = List<Price>(), answers = List<Answer>()
+  for action in actions {
+    match action {
+      :open(dollars) => {
+        study.open(Price(dollars))
+        asked.push(Price(dollars))
+      }
+      :run(effort) => answers.append(study.run_round(Int(effort)))
+    }
+  }
+
+  answers.append(run_to_end(edit study, 50))
+  pits = answers.map(answer => answer.pit).sorted_by(pit => pit.price)
+  expect pits.map(pit => pit.price) == asked.sorted()
+
+  var at_lower_price = List<Block>()
+  for pit in pits {
+    is_dug = reference.best_by_library(model, pit.price)
+    expect model.blocks.map(block => pit.outline.holds(block.at)) == is_dug
+
+    dug = model.blocks.filter(block => pit.outline.holds(block.at))
+    expect pit.tonnes == dug.sum(block => block.rock.tonnes)
+    expect pit.value.units == dug.sum(block => reference.cents_of(model, block, pit.price))
+    expect at_lower_price.all(block => pit.outline.holds(block.at))
+    at_lower_price = dug
+  }
+}
+
+test "a finished call narrows a search that's already running" {
+  model = deposit()
+  var study = Study(model)
+  study.open(40)
+  study.open(5)
+  expect study.run_round(100).is_empty()
+  expect study.running.map(call => call.search?.undecided.size) == [864, 864]
+
+  [first, second] = run_to_end(edit study, 100) else panic("there are two answers")
+  first_size = model.blocks.count(block => first.pit.outline.holds(block.at))
+  expect 0 < first_size < 864
+  expect first.searched == 864
+  expect second.searched == if first.pit.price == 5 { 864 - first_size } else { first_size }
+}
+
+test "calls start in the order that halves the others" {
+  var study = Study(deposit())
+  for dollars in 1..=15 { study.open(Price(dollars)) }
+  _ = study.run_round(1)
+  expect study.running.map(call => call.price) == [8, 4, 12, 2]
+}
+
+test "a price that's been answered needs no search" {
+  var study = Study(deposit())
+  study.open(7)
+  first = run_to_end(edit study, 1000)
+  study.open(7)
+  expect study.run_round(1) == [Answer { pit: first[0].pit, searched: 0 }]
+}
