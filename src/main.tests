@@ -1,5 +1,6 @@
 // These tests run the real main on a simulated network and clock.
-import server/scenarios { write_bytes }
+import tasks
+import server/scenarios { checkpoint, close, send_sigterm, wait, write_bytes }
 
 const header = "model 5 1 2 spread 1 mining 2 milling 8\n"
 
@@ -9,9 +10,17 @@ const section = header
   + "block 1 0 1 100 80\nblock 2 0 1 100 40\nend\n"
 
 // The richer block and its cone break even at 20.00, and the other block then does at 30.00.
-const empty_pit = "pit 20.00 tonnes 0 value 0.00\n0 0 0 0 0\n"
-const small_pit = "pit 30.00 tonnes 400 value 800.00\n1 2 1 0 0\n"
-const large_pit = "pit 30.01 tonnes 600 value 801.20\n1 2 2 1 0\n"
+fn empty_pit(searched: Int) -> Text {
+  "pit 20.00 tonnes 0 value 0.00 searched {searched}\n0 0 0 0 0\n"
+}
+
+fn small_pit(searched: Int) -> Text {
+  "pit 30.00 tonnes 400 value 800.00 searched {searched}\n1 2 1 0 0\n"
+}
+
+fn large_pit(searched: Int) -> Text {
+  "pit 30.01 tonnes 600 value 801.20 searched {searched}\n1 2 2 1 0\n"
+}
 
 fn with_server(scenario: fn()) {
   scenarios.run(main, settings: ["--listen", "127.0.0.1:8090"], scenario)
@@ -67,9 +76,9 @@ test "a bad upload is refused with its line, and the connection is closed" with 
 test "a call returns its pit, and a tie goes to the smaller one" with scenarios {
   with_server(() => {
     expect send("a", section) == "ready 10\n"
-    expect send("a", "price 20\n") == empty_pit
-    expect send("a", "price 30.01\n") == large_pit
-    expect send("a", "price 30\n") == small_pit
+    expect send("a", "price 20\n") == empty_pit(searched: 10)
+    expect send("a", "price 30.01\n") == large_pit(searched: 10)
+    expect send("a", "price 30\n") == small_pit(searched: 6)
   })
 }
 
@@ -78,7 +87,7 @@ test "an outline has a line for each row, and counts the air that it passes thro
   with_server(() => {
     upload = "model 4 3 2 spread 1 mining 1 milling 0\nblock 2 0 1 7 5\nend\n"
     expect send("a", upload + "price 2\n")
-      == "ready 24\npit 2.00 tonnes 7 value 3.00\n0 1 2 1\n0 0 1 0\n0 0 0 0\n"
+      == "ready 24\npit 2.00 tonnes 7 value 3.00 searched 24\n0 1 2 1\n0 0 1 0\n0 0 0 0\n"
   })
 }
 
@@ -92,8 +101,89 @@ test "a bad call closes the connection, after the calls before it are answered" 
       ("price", "expected price PRICE"),
     ] {
       reply = write_bytes("client-{i}", "{section}price 30\n{line}\nprice 20\n", 1s)
-      expect reply.bytes().utf8_lossy() == "ready 10\n{small_pit}error line 10: {error}\n"
+      expect reply.bytes().utf8_lossy() == "ready 10\n{small_pit(10)}error line 10: {error}\n"
       expect reply.is_closed()
     }
+  })
+}
+
+test "calls that are opened together are answered as they finish" with scenarios {
+  with_server(() => {
+    replies = send("a", section + "price 20\nprice 25\nprice 30\nprice 30.01\nprice 40\nprice 50\n")
+    expect replies.lines().filter(line => line.starts_with("pit")) == [
+      "pit 30.01 tonnes 600 value 801.20 searched 10",
+      "pit 25.00 tonnes 400 value 400.00 searched 10",
+      "pit 50.00 tonnes 600 value 3200.00 searched 10",
+      "pit 20.00 tonnes 0 value 0.00 searched 10",
+      "pit 30.00 tonnes 400 value 800.00 searched 2",
+      "pit 40.00 tonnes 600 value 2000.00 searched 0",
+    ]
+  })
+}
+
+// With `only: []` there are no faults, and just the order of the server's tasks changes.
+test "clients that call at once each get the pit of their own model" with scenarios {
+  with_server(() => {
+    replies = simulate(
+      only: [],
+      () => tasks.map_index(
+        3,
+        i => send(
+          "client-{i}",
+          "model 1 1 1 spread 1 mining 0 milling 0\nblock 0 0 0 1 {i + 1}\nend\nprice 1\n",
+        ),
+      ),
+    )
+
+    for i, reply in replies {
+      expect reply == "ready 1\npit 1.00 tonnes 1 value {i + 1}.00 searched 1\n1\n"
+    }
+  })
+}
+
+test "half a line doesn't hold up the calls before it" with scenarios {
+  with_server(() => {
+    expect send("a", section + "price 30.01\nprice 3") == "ready 10\n" + large_pit(searched: 10)
+    expect send("a", "0\n") == small_pit(searched: 6)
+  })
+}
+
+test "the call after the last that's allowed is refused, and all the others answered"
+    with scenarios {
+  with_server(() => {
+    lines = send("a", section + "price 30\n".repeat(501))
+    expect lines.count("pit 30.00 tonnes 400 value 800.00") == 500
+    expect lines.ends_with("error line 509: a connection may open at most 500 calls\n")
+  })
+}
+
+test "a client that leaves partway doesn't disturb the next" with scenarios {
+  with_server(() => {
+    _ = write_bytes("a", section + "price 30\n".repeat(100), 0s)
+    close("a")
+    expect send("b", section[..60]) == ""
+    close("b")
+    expect send("c", section + "price 30\n") == "ready 10\n" + small_pit(searched: 10)
+  })
+}
+
+test "a model is kept through ten minutes of silence, and no longer" with scenarios {
+  with_server(() => {
+    expect send("a", section + "price 20\n") == "ready 10\n" + empty_pit(searched: 10)
+    wait(590s)
+    expect send("a", "price 30\n") == small_pit(searched: 10)
+    wait(610s)
+    expect send("a", "") == "error the connection was idle for too long\n"
+  })
+}
+
+test "a shutdown doesn't wait for an idle client" with scenarios {
+  with_server(() => {
+    expect send("a", section) == "ready 10\n"
+    since = checkpoint()
+    send_sigterm()
+    expect since.exit_codes() == [0]
+    expect checkpoint().at - since.at < 1000
+    expect send("a", "") == "error the server is stopping\n"
   })
 }

@@ -2,7 +2,7 @@
 import ./cone { Spread, Widths }
 import ./grid { Coordinate, Grid, Position, Side }
 import ./model { Block, Cost, Costs, Header, Metal, Model, Money, Price, Rock, Tonnes }
-import ./pit { Pit }
+import ./study { Answer }
 
 pub const max_line_size = 256
 
@@ -52,11 +52,16 @@ pub fn misplaced(reason: model.Misplaced) -> BadLine {
   }
 }
 
+pub fn too_many_calls() -> BadLine {
+  BadLine { message: "a connection may open at most {study.max_calls} calls" }
+}
+
 pub fn ready_reply(model: Model) -> Text { "ready {model.blocks.size}\n" }
 
 // A line of totals, and then a line of depths for each row of the model.
-pub fn pit_reply(pit: Pit) -> Text {
-  var reply = "pit {pit.price} tonnes {pit.tonnes} value {pit.value}\n"
+pub fn pit_reply(answer: Answer) -> Text {
+  Answer { pit, searched } = answer
+  var reply = "pit {pit.price} tonnes {pit.tonnes} value {pit.value} searched {searched}\n"
   for row in pit.outline.rows {
     reply.add(row.map(depth => "{depth}").join(" "))
     reply.add("\n")

@@ -1,22 +1,25 @@
 // Handles one connection, which uploads a model and then asks for its pits. The model is never
 // seen by another connection.
-import cores
 import net
 import tasks
 import server/listener
-import ./bounds { Bounds }
-import ./model { Model, Price, Upload }
-import ./pit { Pit }
+import ./model { Model, Upload }
 import ./protocol { BadLine, max_line_size }
-import ./search { Search }
+import ./study { Study, TooManyCalls }
+
+// A round of this size takes about 50 ms, which is long beside the copy of each search that it
+// makes.
+const round_effort = 10_000_000
+
+const never_woken = tasks.Notify.new()
 
 pub const options: listener.Options = listener.Options {
   idle_timeout: 10m,  // The model is lost with the connection, so leave people time to think.
   read_timeout: 30s,
   shutdown_timeout: 4s,
   files_per_connection: 0,
-  memory_per_connection: 32 << 20,
-  limits: tasks.Limits { cpu: :per_slice(10s), memory: 64 << 20 },
+  memory_per_connection: 128 << 20,
+  limits: tasks.Limits { cpu: :per_slice(10s), memory: 256 << 20 },
 }
 
 // Counts the lines that have been read, so that an error can say which one was bad.
@@ -25,6 +28,12 @@ type Input { line_number: Int = 0 }
 fn Input.next(edit self, edit connection: listener.Connection) -> Text {
   @line_number += 1
   connection.read_line(max_line_size).utf8_lossy()
+}
+
+fn Input.next_if_arrived(edit self, edit connection: listener.Connection) -> Text? {
+  line = try connection.read_line_or(max_line_size, never_woken, () => true)
+  @line_number += 1
+  line.utf8_lossy()
 }
 
 pub fn handle_connection(edit connection: listener.Connection) {
@@ -50,22 +59,38 @@ fn receive_model(edit connection: listener.Connection, edit input: Input) -> Mod
   upload.finish()
 }
 
-fn answer_calls(edit connection: listener.Connection, edit input: Input, model: Model) {
+// Takes calls until the input ends. However it ends, the calls that are open are answered first, so
+// a client may close its sending side after its last call.
+fn answer_calls(edit connection: listener.Connection, edit input: Input, take model: Model) {
+  var study = Study(model)
   loop {
-    connection.mark_idle()
-    price = protocol.parse_call(input.next(edit connection))
-    connection.flush()
-    found = cores.compute(() => best_pit(model, price)) else fail listener.EndReason.aborted
-    connection.send(protocol.pit_reply(found))
+    open_calls(edit connection, edit input, edit study) catch end {
+      while study.has_open_calls() { answer_round(edit connection, edit study) }
+      fail end
+    }
+
+    answer_round(edit connection, edit study)
   }
 }
 
-fn best_pit(model: Model, price: Price) -> Pit {
-  bounds = Bounds(model, price, [])
-  var search = Search(model, price, bounds)
-  while not search.advance(model, Int.max_value()) {}
-  pit.certify(model, price, bounds, search.proposal(model, bounds))
-    else panic("a search ended with a wrong pit")
+// Opens every call that has arrived, and waits for one if there's nothing else to do.
+fn open_calls(edit connection: listener.Connection, edit input: Input, edit study: Study) {
+  loop {
+    line = if study.has_open_calls() {
+      input.next_if_arrived(edit connection) else return
+    } else {
+      connection.mark_idle()
+      input.next(edit connection)
+    }
+
+    study.open(protocol.parse_call(line)) catch TooManyCalls(_) { fail protocol.too_many_calls() }
+  }
+}
+
+fn answer_round(edit connection: listener.Connection, edit study: Study) {
+  connection.flush()
+  if tasks.is_canceled() { fail listener.EndReason.aborted }
+  for answer in study.run_round(round_effort) { connection.send(protocol.pit_reply(answer)) }
 }
 
 // The listener calls this whenever a connection ends, unless handle_connection returned normally.
