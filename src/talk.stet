@@ -11,14 +11,17 @@ import ./study { Study, TooManyCalls }
 // makes.
 const round_effort = 10_000_000
 
+// The model is lost with its connection, so leave people time to think.
+const idle_timeout = 10m
+
 const never_woken = tasks.Notify.new()
 
 pub const options: listener.Options = listener.Options {
-  idle_timeout: 10m,  // The model is lost with the connection, so leave people time to think.
+  idle_timeout,
   read_timeout: 30s,
   shutdown_timeout: 4s,
   files_per_connection: 0,
-  memory_per_connection: 128 << 20,
+  memory_per_connection: 160 << 20,
   limits: tasks.Limits { cpu: :per_slice(10s), memory: 256 << 20 },
 }
 
@@ -66,6 +69,10 @@ fn answer_calls(edit connection: listener.Connection, edit input: Input, take mo
   loop {
     open_calls(edit connection, edit input, edit study) catch end {
       while study.has_open_calls() { answer_round(edit connection, edit study) }
+
+      // Otherwise the listener takes the last answer for half a reply, and resets the connection.
+      connection.mark_idle()
+      connection.flush()
       fail end
     }
 
@@ -77,8 +84,10 @@ fn answer_calls(edit connection: listener.Connection, edit input: Input, take mo
 fn open_calls(edit connection: listener.Connection, edit input: Input, edit study: Study) {
   loop {
     line = if study.has_open_calls() {
+      connection.idle_timeout = forever  // A client that's waiting for an answer isn't idle.
       input.next_if_arrived(edit connection) else return
     } else {
+      connection.idle_timeout = idle_timeout
       connection.mark_idle()
       input.next(edit connection)
     }

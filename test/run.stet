@@ -1,0 +1,112 @@
+// Runs the largest models through the built server, over real sockets. The program's path is in
+// PROGRAM, and a free port is in PORT.
+import exec
+import net
+import random
+import settings
+import tasks
+
+type Money = Decimal(2)
+
+data Pit { price: Money, tonnes: Int, value: Money, searched: Int, depths: List<Int> }
+
+const block_tonnes = 1000
+
+fn main() {
+  program = Env.get("PROGRAM") else panic("PROGRAM isn't set")
+  port = settings.port("PORT") else panic("PORT isn't set")
+  command = exec.any_program(program, ["--listen", "127.0.0.1:{port}"])
+  :started(server) = exec.start(command, exec.Start { output: :pipe, error: :inherit })
+    else panic("the server didn't start")
+  if Exec.stream(server, :output)?.next() is none { panic("the server didn't start") }
+
+  _ = tasks.all(() => check_deposit(port), () => check_largest_numbers(port))
+
+  if exec.stop(server, :term, 10s) is not :exited(0) { panic("the server didn't stop cleanly") }
+}
+
+// Forty prices at once, on an ore body in 250,000 blocks.
+fn check_deposit(port: net.Port) {
+  var rng = random.new(1), metals = List<Int>()
+  for index in 0..250_000 {
+    (x, y, bench) = (index % 100, index / 100 % 100, index / 10_000)
+    richness = 3000 - 4 * ((x - 50).pow(2) + (y - 50).pow(2)) - 20 * (bench - 15).pow(2)
+    metals.push(if richness > 0 { rng.below(richness) } else { 0 })
+  }
+
+  var upload = "model 100 100 25 spread 1.2 mining 2 milling 8\n"
+  for index, metal in metals {
+    upload.add("block {index % 100} {index / 100 % 100} {index / 10_000} {block_tonnes} {metal}\n")
+  }
+
+  upload.add("end\n")
+  prices = List.filled_by(40, i => Money(5 + i))
+  pits = ask(port, upload, 100, prices).sorted_by(pit => pit.price)
+  if pits.map(pit => pit.price) != prices { panic("each price wasn't answered once") }
+  if pits[0].tonnes == pits[39].tonnes { panic("the pit didn't grow") }
+  if pits.sum(pit => pit.searched) > 10 * 250_000 { panic("the searches weren't narrowed") }
+
+  for i, pit in pits {
+    var tonnes = 0, value: Money = 0
+    for index, metal in metals {
+      if index / 10_000 >= pit.depths[index % 10_000] { continue }
+      tonnes += block_tonnes
+      value += max(pit.price * metal - Money(8 * block_tonnes), 0) - Money(2 * block_tonnes)
+    }
+
+    if (tonnes, value) != (pit.tonnes, pit.value) { panic("the totals aren't the outline's") }
+    for column, depth in pit.depths {
+      if i > 0 and depth < pits[i - 1].depths[column] { panic("the pits aren't nested") }
+    }
+  }
+
+  alone = ask(port, upload, 100, [prices[14]])
+  if alone != [Pit { ..pits[14], searched: 250_000 }] { panic("narrowing changed an answer") }
+}
+
+// The most blocks, with the most metal, at the highest price, and as many calls as are allowed.
+fn check_largest_numbers(port: net.Port) {
+  var upload = "model 250 4 250 spread 4 mining 0.01 milling 0\n"
+  for index in 0..250_000 {
+    upload.add("block {index % 250} {index / 250 % 4} {index / 1000} 1000000 1000000\n")
+  }
+
+  upload.add("end\n")
+  prices = List.filled_by(500, i => Money(100_000 - i))
+  pits = ask(port, upload, 4, prices).sorted_by(pit => -pit.price)
+  if pits.map(pit => pit.price) != prices { panic("each price wasn't answered once") }
+  if pits[0].value != 24_999_997_500_000_000 { panic("the largest value is wrong") }
+  if not pits.all(pit => pit.tonnes == 250_000_000_000) { panic("the largest tonnage is wrong") }
+}
+
+// Sends everything, closes the sending side, and reads until the server closes its own.
+fn ask(port: net.Port, upload: Str, row_count: Size, prices: [Money]) -> List<Pit> {
+  client = net.connect("127.0.0.1", port)
+  client.add(upload.bytes)
+  client.add(prices.map(price => "price {price}\n").join("").bytes)
+  Net.shutdown(client)
+
+  var received = List<u8>()
+  while client.next() is some(piece) { received.extend(piece) }
+  text = received.utf8_lossy()
+  lines = text.lines()
+  if lines[0] != "ready 250000" { panic("the model was refused") }
+  lines[1..].chunks(1 + row_count).map(reply => parse_pit(reply))
+}
+
+fn parse_pit(lines: [Str]) -> Pit {
+  ["pit", price, "tonnes", tonnes, "value", value, "searched", searched] =
+    lines[0].words().list() else panic("a reply isn't a pit")
+
+  Pit {
+    price: money(price),
+    tonnes: whole(tonnes),
+    value: money(value),
+    searched: whole(searched),
+    depths: lines[1..].flat_map(row => row.words().map(depth => whole(depth))),
+  }
+}
+
+fn money(word: Str) -> Money { Money.read(word) else panic("a reply has a bad amount") }
+
+fn whole(word: Str) -> Int { word.to_int() else panic("a reply has a bad number") }
