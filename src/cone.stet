@@ -1,5 +1,6 @@
 // The cone of blocks that have to be removed before one block can be dug.
 import ./grid { Grid, Position }
+import ./rules
 
 pub const max_spread = 4
 
@@ -21,6 +22,8 @@ pub fn Step.is_in_cone(self, spread: Spread) -> Bool {
 
 // Whether digging the block at `lower` means removing the one at `upper` first.
 pub fn needs(spread: Spread, lower: Position, upper: Position) -> Bool {
+  claim result == rules.is_in_cone(spread, lower, upper)
+
   step = Step { dx: upper.x - lower.x, dy: upper.y - lower.y, up: lower.bench - upper.bench }
   step.is_in_cone(spread)
 }

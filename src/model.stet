@@ -4,6 +4,7 @@
 // fits in a Money.
 import ./cone { Spread, Step }
 import ./grid { Grid, Position }
+import ./rules
 
 pub const max_tonnes = 1_000_000
 pub const max_metal = 1_000_000
@@ -25,6 +26,8 @@ const air = Rock { tonnes: 0, metal: 0 }
 
 // Rock that wouldn't pay for its milling goes to the waste dump, but still has to be mined.
 pub fn Rock.value(self, costs: Costs, price: Price) -> Money {
+  claim result.units == rules.cents_of(self, costs, price)
+
   milled = price * @metal - costs.milling * @tonnes
   max(milled, 0) - costs.mining * @tonnes
 }
@@ -39,6 +42,8 @@ pub type Model {
   pub readonly blocks: List<Block>,  // one for each position, in the grid's order
   pub readonly steps: List<Step>,    // the cone's basic steps
 }
+  claim @blocks.size == @grid.block_count()
+  claim every index, block in @blocks { @grid.has(block.at) and @grid.index_of(block.at) == index }
 
 // A model whose blocks are still arriving.
 pub type Upload { header: Header, rocks: List<Rock?> }

@@ -1,6 +1,9 @@
 // The shape of a pit, as the number of benches that are dug in each column of blocks.
 import ./cone { Spread }
 import ./grid { Grid, Position }
+import ./rules
+
+part proofs/outline
 
 pub type Depth = u8 where it <= grid.max_side
 
@@ -27,14 +30,24 @@ pub fn Outline.fits(self, grid: Grid) -> Bool {
 // basic steps, so that it would catch a mistake in those.
 pub fn Outline.is_stable(self, grid: Grid, spread: Spread) -> Bool {
   require @fits(grid)
+  claim if result { rules.has_safe_walls(grid, spread, self) }
 
   for y in 0..grid.length {
+    invariant every at: Position {
+      if at.y < y { is_safe(self, grid, spread, at) }
+    }
+
     for x in 0..grid.width {
+      invariant every at: Position {
+        if at.y == y and at.x < x { is_safe(self, grid, spread, at) }
+      }
+
       // The cone of a column's deepest block holds the cones of all the others.
       depth = Int(@rows[y][x])
-      if depth > 0 and not @clears_cone(grid, spread, Position { x, y, bench: depth - 1 }) {
-        return false
-      }
+      if depth == 0 { continue }
+      floor = Position { x, y, bench: depth - 1 }
+      if not @clears_cone(grid, spread, floor) { return false }
+      proof column_is_safe(self, grid, spread, floor)
     }
   }
 
@@ -42,14 +55,28 @@ pub fn Outline.is_stable(self, grid: Grid, spread: Spread) -> Bool {
 }
 
 fn Outline.clears_cone(self, grid: Grid, spread: Spread, lower: Position) -> Bool {
+  require @fits(grid)
+  claim if result { rules.is_uncovered(grid, spread, self, lower) }
+
   reach = spread.units * lower.bench / 100
+  proof cone_is_within_reach(spread, lower)
   for y in max(lower.y - reach, 0)..min(lower.y + reach + 1, grid.length) {
+    invariant every at: Position {
+      if at.y < y { is_cleared(self, grid, spread, lower, at) }
+    }
+
     for x in max(lower.x - reach, 0)..min(lower.x + reach + 1, grid.width) {
+      invariant every at: Position {
+        if at.y == y and at.x < x { is_cleared(self, grid, spread, lower, at) }
+      }
+
       // If the cone misses a column's top undug block, it misses those below it too.
       bench = Int(@rows[y][x])
       if bench < lower.bench and cone.needs(spread, lower, Position { x, y, bench }) {
         return false
       }
+
+      proof cone_widens(spread, x - lower.x, y - lower.y, lower.bench - bench)
     }
   }
 

@@ -5,12 +5,20 @@ import ./cone
 import ./forest { Payment }
 import ./model { Model, Money, Price }
 import ./outline { Outline }
+import ./rules
 
 pub type Pit {
   pub readonly price: Price,
   pub readonly outline: Outline,
   pub readonly tonnes: Int,
   pub readonly value: Money,
+}
+
+pub spec fn is_sound(model: Model, pit: Pit) -> Bool {
+  dug = rules.dug_by(model, pit.outline)
+  rules.has_safe_walls(model.grid, model.spread, pit.outline)
+    and pit.tonnes == rules.tonnes_in(model, dug)
+    and pit.value.units == rules.cents_in(model, pit.price, dug)
 }
 
 pub data Proposal { outline: Outline, payments: List<Payment> }
@@ -21,6 +29,8 @@ pub data Proposal { outline: Outline, payments: List<Payment> }
 // score. If they leave no debt inside this pit and no surplus outside it, no other pit can beat it.
 // Blocks that the bounds decide only have to be on the side that the bounds say.
 pub fn certify(model: Model, price: Price, bounds: Bounds, proposal: Proposal) -> Pit? {
+  claim if result is some(pit) { pit.price == price and is_sound(model, pit) }
+
   outline = proposal.outline
   if not outline.fits(model.grid) or not outline.is_stable(model.grid, model.spread) { return none }
 
@@ -59,6 +69,10 @@ fn is_allowed(model: Model, outline: Outline, payment: Payment) -> Bool {
 }
 
 fn weigh(model: Model, price: Price, outline: Outline) -> Pit {
+  claim result.price == price and result.outline == outline
+  claim result.tonnes == rules.tonnes_in(model, rules.dug_by(model, outline))
+  claim result.value.units == rules.cents_in(model, price, rules.dug_by(model, outline))
+
   var tonnes = 0, value: Money = 0
   for block in model.blocks {
     if outline.holds(block.at) {

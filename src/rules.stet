@@ -1,0 +1,69 @@
+// The rules of a pit, in the terms that claims use. None of this runs, and it calls none of the
+// code that it judges.
+import ./cone { Spread }
+import ./grid { Grid, Position }
+import ./model { Costs, Model, Price, Rock }
+import ./outline { Outline }
+
+pub spec fn is_in_grid(grid: Grid, at: Position) -> Bool {
+  at.x < grid.width and at.y < grid.length and at.bench < grid.benches
+}
+
+// A cone's radius grows by `spread`, which is kept in hundredths, with each bench that it rises.
+pub spec fn reaches(spread: Spread, dx: Int, dy: Int, up: Int) -> Bool {
+  radius = spread.units * up
+  up > 0 and 10_000 * (dx * dx + dy * dy) <= radius * radius
+}
+
+pub spec fn is_in_cone(spread: Spread, lower: Position, upper: Position) -> Bool {
+  reaches(spread, upper.x - lower.x, upper.y - lower.y, lower.bench - upper.bench)
+}
+
+pub spec fn is_inside(outline: Outline, at: Position) -> Bool {
+  at.y < outline.rows.size
+    and at.x < outline.rows[at.y].size
+    and at.bench < outline.rows[at.y][at.x]
+}
+
+pub spec fn is_uncovered(grid: Grid, spread: Spread, outline: Outline, lower: Position) -> Bool {
+  every upper: Position {
+    if is_in_grid(grid, upper) and is_in_cone(spread, lower, upper) { is_inside(outline, upper) }
+  }
+}
+
+// Every block in the cone above a dug block is dug too.
+pub spec fn has_safe_walls(grid: Grid, spread: Spread, outline: Outline) -> Bool {
+  every lower: Position {
+    if is_in_grid(grid, lower) and is_inside(outline, lower) {
+      is_uncovered(grid, spread, outline, lower)
+    }
+  }
+}
+
+// A block is milled or dumped, whichever is better.
+pub spec fn cents_of(rock: Rock, costs: Costs, price: Price) -> Int {
+  dumped = -costs.mining.units * rock.tonnes
+  max(dumped, dumped + price.units * rock.metal - costs.milling.units * rock.tonnes)
+}
+
+// Sets of blocks are lists that say whether each of the model's blocks is dug.
+pub spec fn dug_by(model: Model, outline: Outline) -> [Bool] {
+  model.blocks.map(block => is_inside(outline, block.at))
+}
+
+// Adds up the amounts of the blocks that are dug.
+pub spec fn total(amounts: [Int], dug: [Bool]) -> Int {
+  range_list(0, amounts.size).sum(i => share(amounts, dug, i))
+}
+
+pub spec fn share(amounts: [Int], dug: [Bool], i: Int) -> Int {
+  if 0 <= i < amounts.size and i < dug.size and dug[i] { amounts[i] } else { 0 }
+}
+
+pub spec fn cents_in(model: Model, price: Price, dug: [Bool]) -> Int {
+  total(model.blocks.map(block => cents_of(block.rock, model.costs, price)), dug)
+}
+
+pub spec fn tonnes_in(model: Model, dug: [Bool]) -> Int {
+  total(model.blocks.map(block => Int(block.rock.tonnes)), dug)
+}
