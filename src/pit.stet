@@ -3,9 +3,13 @@
 import ./bounds { Bounds }
 import ./cone
 import ./forest { Payment }
+import ./grid { Position }
 import ./model { Model, Money, Price }
 import ./outline { Outline }
+import ./proofs/scores
 import ./rules
+
+part proofs/pit
 
 pub type Pit {
   pub readonly price: Price,
@@ -14,11 +18,12 @@ pub type Pit {
   pub readonly value: Money,
 }
 
-pub spec fn is_sound(model: Model, pit: Pit) -> Bool {
-  dug = rules.dug_by(model, pit.outline)
-  rules.has_safe_walls(model.grid, model.spread, pit.outline)
-    and pit.tonnes == rules.tonnes_in(model, dug)
-    and pit.value.units == rules.cents_in(model, pit.price, dug)
+pub spec fn Pit.is_right_for(self, model: Model) -> Bool {
+  dug = rules.dug_by(model, @outline)
+  rules.has_safe_walls(model.grid, model.spread, @outline)
+    and rules.is_best(model, @price, dug)
+    and @tonnes == rules.tonnes_in(model, dug)
+    and @value.units == rules.cents_in(model, @price, dug)
 }
 
 pub data Proposal { outline: Outline, payments: List<Payment> }
@@ -29,13 +34,18 @@ pub data Proposal { outline: Outline, payments: List<Payment> }
 // score. If they leave no debt inside this pit and no surplus outside it, no other pit can beat it.
 // Blocks that the bounds decide only have to be on the side that the bounds say.
 pub fn certify(model: Model, price: Price, bounds: Bounds, proposal: Proposal) -> Pit? {
-  claim if result is some(pit) { pit.price == price and is_sound(model, pit) }
+  proved require bounds.hold_at(model, price)
+  claim if result is some(pit) { pit.price == price and pit.is_right_for(model) }
 
   outline = proposal.outline
   if not outline.fits(model.grid) or not outline.is_stable(model.grid, model.spread) { return none }
 
   balances = try balances_after(model, price, proposal)
   for index, block in model.blocks {
+    invariant every i in 0..index {
+      is_settled_at(bounds, outline, model.blocks[i].at, Int(balances[i]))
+    }
+
     is_dug = outline.holds(block.at)
     is_settled = match bounds.verdict(block.at) {
       some(verdict) => is_dug == verdict
@@ -45,16 +55,27 @@ pub fn certify(model: Model, price: Price, bounds: Bounds, proposal: Proposal) -
     if not is_settled { return none }
   }
 
+  proof settled_pit_is_best(model, price, bounds, outline, as_amounts(balances))
   weigh(model, price, outline)
 }
 
 // Each block's score after the payments, or none if one of them isn't allowed.
 fn balances_after(model: Model, price: Price, proposal: Proposal) -> List<i128>? {
+  spec dug = rules.dug_by(model, proposal.outline)
+  claim if result is some(after) { is_fair(model, price, dug, as_amounts(after)) }
+
   var balances = List.filled_by(model.blocks.size, index => model.score(index, price))
+  prove as_amounts(balances) == scores.scores(model, price)
   for payment in proposal.payments {
+    invariant is_fair(model, price, dug, as_amounts(balances))
+
     if not is_allowed(model, proposal.outline, payment) { return none }
+
+    spec before = as_amounts(balances)
+    proof payment_is_fair(model, price, dug, before, payment)
     balances[payment.lower] -= payment.amount
     balances[payment.upper] += payment.amount
+    prove as_amounts(balances) == paid(before, payment.lower, payment.upper, Int(payment.amount))
   }
 
   balances

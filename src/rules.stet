@@ -67,3 +67,25 @@ pub spec fn cents_in(model: Model, price: Price, dug: [Bool]) -> Int {
 pub spec fn tonnes_in(model: Model, dug: [Bool]) -> Int {
   total(model.blocks.map(block => Int(block.rock.tonnes)), dug)
 }
+
+pub spec fn blocks_in(model: Model, dug: [Bool]) -> Int { total(model.blocks.map(_ => 1), dug) }
+
+pub spec fn can_be_dug(model: Model, dug: [Bool]) -> Bool {
+  dug.size == model.blocks.size and every i, lower in model.blocks {
+    every j, upper in model.blocks {
+      if dug[i] and is_in_cone(model.spread, lower.at, upper.at) { dug[j] }
+    }
+  }
+}
+
+// It's worth more, or is worth the same and isn't larger.
+pub spec fn is_as_good(model: Model, price: Price, dug: [Bool], other: [Bool]) -> Bool {
+  (cents, other_cents) = (cents_in(model, price, dug), cents_in(model, price, other))
+  cents > other_cents or (cents == other_cents and blocks_in(model, dug) <= blocks_in(model, other))
+}
+
+pub spec fn is_best(model: Model, price: Price, dug: [Bool]) -> Bool {
+  can_be_dug(model, dug) and every other: List<Bool> {
+    if can_be_dug(model, other) { is_as_good(model, price, dug, other) }
+  }
+}

@@ -19,6 +19,7 @@ pub type Study {
   running: List<Call> = [],
   finished: List<Pit> = [],
 }
+  claim every pit in @finished { pit.is_right_for(@model) }
 
 // A call gets its search in its first round.
 type Call { price: Price, search: Frozen<Search>? = none }
@@ -41,11 +42,13 @@ pub fn Study.open(edit self, price: Price) {
 
 // Gives each running search about `effort` blocks to look at, and returns those that finish.
 pub fn Study.run_round(edit self, effort: Int) -> List<Answer> {
+  claim every answer in result { answer.pit.is_right_for(@model) }
+
   while @running.size < max_running and not @waiting.is_empty() {
     @running.push(Call { price: @waiting.remove(@next_to_start()) })
   }
 
-  progress = cores.map(@running, call => advance(@model, @finished, call, effort))
+  progress = cores.map(@running, call => @advance(call, effort))
 
   var answers = List<Answer>(), unfinished = List<Call>()
   for index, call in @running {
@@ -69,18 +72,22 @@ fn Study.next_to_start(self) -> Size {
   runs[..longest].sum(run => run.size) + runs[longest].size / 2
 }
 
-fn advance(model: Model, finished: [Pit], call: Call, effort: Int) -> Progress {
-  bounds = Bounds(model, call.price, finished)
+fn Study.advance(self, call: Call, effort: Int) -> Progress {
+  claim if result is :found(answer) {
+    answer.pit.price == call.price and answer.pit.is_right_for(@model)
+  }
+
+  bounds = Bounds(@model, call.price, @finished)
   var search = if call.search is some(paused) {
     paused.value
   } else {
-    Search(model, call.price, bounds)
+    Search(@model, call.price, bounds)
   }
 
-  search.narrow(model, bounds)
-  if not search.advance(model, effort) { return :paused(Frozen.of(search)) }
+  search.narrow(@model, bounds)
+  if not search.advance(@model, effort) { return :paused(Frozen.of(search)) }
 
-  found = pit.certify(model, call.price, bounds, search.proposal(model, bounds))
+  found = pit.certify(@model, call.price, bounds, search.proposal(@model, bounds))
     else panic("a search ended with a pit that its flow doesn't support")
   :found(Answer { pit: found, searched: search.undecided.size })
 }
