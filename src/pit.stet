@@ -20,10 +20,48 @@ pub type Pit {
 
 pub spec fn Pit.is_right_for(self, model: Model) -> Bool {
   dug = rules.dug_by(model, @outline)
-  rules.has_safe_walls(model.grid, model.spread, @outline)
+  @outline.fits(model.grid)
+    and rules.has_safe_walls(model.grid, model.spread, @outline)
     and rules.is_best(model, @price, dug)
     and @tonnes == rules.tonnes_in(model, dug)
     and @value.units == rules.cents_in(model, @price, dug)
+}
+
+// A higher price's pit contains every lower price's pit.
+pub proof fn pits_are_nested(model: Model, low: Pit, high: Pit) {
+  require low.is_right_for(model), high.is_right_for(model), low.price <= high.price
+  claim every block in model.blocks {
+    if rules.is_inside(low.outline, block.at) { rules.is_inside(high.outline, block.at) }
+  }
+
+  (inner, outer) = (rules.dug_by(model, low.outline), rules.dug_by(model, high.outline))
+  scores.best_pits_nest(model, low.price, inner, high.price, outer)
+  prove every i, block in model.blocks {
+    if rules.is_inside(low.outline, block.at) { outer[i] }
+  }
+}
+
+// A price has only one right answer, so other calls can't change it.
+pub proof fn a_price_has_one_pit(model: Model, a: Pit, b: Pit) {
+  require a.is_right_for(model), b.is_right_for(model), a.price == b.price
+  claim rules.dug_by(model, a.outline) == rules.dug_by(model, b.outline)
+  claim a.tonnes == b.tonnes and a.value == b.value
+
+  pits_are_nested(model, a, b)
+  pits_are_nested(model, b, a)
+}
+
+// Nobody is told to dig at a loss, or for nothing.
+pub proof fn digging_pays(model: Model, pit: Pit) {
+  require pit.is_right_for(model)
+  claim pit.value >= 0
+  claim every block in model.blocks {
+    if rules.is_inside(pit.outline, block.at) { pit.value > 0 }
+  }
+
+  dug = rules.dug_by(model, pit.outline)
+  scores.best_pit_pays(model, pit.price, dug)
+  prove every i, block in model.blocks { dug[i] == rules.is_inside(pit.outline, block.at) }
 }
 
 pub data Proposal { outline: Outline, payments: List<Payment> }

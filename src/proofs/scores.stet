@@ -89,3 +89,42 @@ pub proof fn what_is_added_loses(model: Model, price: Price, best: [Bool], other
   best_scores_highest(model, price, best, either(best, other))
   totals_split(scores(model, price), other, best)
 }
+
+proof fn dug_block_counts(model: Model, dug: [Bool]) {
+  require dug.size == model.blocks.size
+  claim every i in 0..dug.size {
+    if dug[i] { blocks_in(model, dug) > 0 }
+  }
+}
+
+// What only the lower price's pit digs would pay at that price and not at the higher one. So it
+// scores exactly 0, which only an empty set of blocks does.
+pub proof fn best_pits_nest(model: Model, low: Price, inner: [Bool], high: Price, outer: [Bool]) {
+  require low <= high, is_best(model, low, inner), is_best(model, high, outer)
+  claim every i in 0..inner.size {
+    if inner[i] { outer[i] }
+  }
+
+  outside = only_first(inner, outer)
+  what_is_left_out_pays(model, low, inner, outer)
+  what_is_added_loses(model, high, outer, inner)
+  scores_rise(model, low, high, outside)
+  score_is_value_then_size(model, low, outside)
+  prove blocks_in(model, outside) == 0
+  dug_block_counts(model, outside)
+  prove every i in 0..inner.size { not outside[i] }
+}
+
+pub proof fn best_pit_pays(model: Model, price: Price, best: [Bool]) {
+  require is_best(model, price, best)
+  claim cents_in(model, price, best) >= 0
+  claim every is_dug in best {
+    if is_dug { cents_in(model, price, best) > 0 }
+  }
+
+  nothing = model.blocks.map(_ => false)
+  best_scores_highest(model, price, best, nothing)
+  prove score_in(model, price, nothing) == 0
+  score_is_value_then_size(model, price, best)
+  dug_block_counts(model, best)
+}
