@@ -31,20 +31,49 @@ type Progress = paused(Frozen<Search>) | found(Answer)
 
 pub data TooManyCalls {}
 
-pub fn Study.new(take model: Model) -> Study { Study { model } }
+// The number of calls at this price that haven't been answered.
+pub spec fn Study.owed(self, price: Price) -> Int {
+  @waiting.count(other => other == price) + @running.count(call => call.price == price)
+}
 
-pub fn Study.has_open_calls(self) -> Bool { not @waiting.is_empty() or not @running.is_empty() }
+pub fn Study.new(take model: Model) -> Study {
+  claim result.model == model
+  claim every price: Price { result.owed(price) == 0 }
+
+  Study { model }
+}
+
+pub fn Study.has_open_calls(self) -> Bool {
+  claim if not result {
+    every price: Price { @owed(price) == 0 }
+  }
+
+  not @waiting.is_empty() or not @running.is_empty()
+}
 
 pub fn Study.open(edit self, price: Price) {
+  claim @model == old @model
+  claim every other: Price {
+    @owed(other) == (old self).owed(other) + Int(succeeds and other == price)
+  }
+
   if @waiting.size + @running.size + @finished.size >= max_calls { fail TooManyCalls {} }
   @waiting.insert(@waiting.partition_point(other => other <= price), price)
 }
 
 // Gives each running search about `effort` blocks to look at, and returns those that finish.
 pub fn Study.run_round(edit self, effort: Int) -> List<Answer> {
+  claim @model == old @model
   claim every answer in result { answer.pit.is_right_for(@model) }
 
+  // A call stops being owed only by being answered, and nothing is answered that wasn't owed.
+  claim every price: Price {
+    (old self).owed(price) == @owed(price) + result.count(answer => answer.pit.price == price)
+  }
+
   while @running.size < max_running and not @waiting.is_empty() {
+    invariant every price: Price { @owed(price) == (old self).owed(price) }
+
     @running.push(Call { price: @waiting.remove(@next_to_start()) })
   }
 
@@ -52,6 +81,12 @@ pub fn Study.run_round(edit self, effort: Int) -> List<Answer> {
 
   var answers = List<Answer>(), unfinished = List<Call>()
   for index, call in @running {
+    invariant every price: Price {
+      @running[..index].count(each => each.price == price)
+        == unfinished.count(each => each.price == price)
+          + answers.count(answer => answer.pit.price == price)
+    }
+
     match progress[index] {
       :paused(search) => unfinished.push(Call { price: call.price, search })
       :found(answer) => answers.push(answer)
