@@ -38,10 +38,6 @@ pub fn Outline.is_stable(self, grid: Grid, spread: Spread) -> Bool {
     }
 
     for x in 0..grid.width {
-      invariant every at: Position {
-        if at.y == y and at.x < x { is_safe(self, grid, spread, at) }
-      }
-
       // The cone of a column's deepest block holds the cones of all the others.
       depth = Int(@rows[y][x])
       if depth == 0 { continue }

@@ -36,9 +36,6 @@ pub proof fn pits_are_nested(model: Model, low: Pit, high: Pit) {
 
   (inner, outer) = (rules.dug_by(model, low.outline), rules.dug_by(model, high.outline))
   scores.best_pits_nest(model, low.price, inner, high.price, outer)
-  prove every i, block in model.blocks {
-    if rules.is_inside(low.outline, block.at) { outer[i] }
-  }
 }
 
 // A price has only one right answer, so other calls can't change it.
@@ -61,7 +58,6 @@ pub proof fn digging_pays(model: Model, pit: Pit) {
 
   dug = rules.dug_by(model, pit.outline)
   scores.best_pit_pays(model, pit.price, dug)
-  prove every i, block in model.blocks { dug[i] == rules.is_inside(pit.outline, block.at) }
 }
 
 pub data Proposal { outline: Outline, payments: List<Payment> }
@@ -80,10 +76,6 @@ pub fn certify(model: Model, price: Price, bounds: Bounds, proposal: Proposal) -
 
   balances = try balances_after(model, price, proposal)
   for index, block in model.blocks {
-    invariant every i in 0..index {
-      is_settled_at(bounds, outline, model.blocks[i].at, Int(balances[i]))
-    }
-
     is_dug = outline.holds(block.at)
     is_settled = match bounds.verdict(block.at) {
       some(verdict) => is_dug == verdict
@@ -105,6 +97,7 @@ fn balances_after(model: Model, price: Price, proposal: Proposal) -> List<i128>?
   var balances = List.filled_by(model.blocks.size, index => model.score(index, price))
   prove as_amounts(balances) == scores.scores(model, price)
   for payment in proposal.payments {
+    // No payment changes this pit's score, or lowers another's.
     invariant is_fair(model, price, dug, as_amounts(balances))
 
     if not is_allowed(model, proposal.outline, payment) { return none }

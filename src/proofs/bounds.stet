@@ -52,15 +52,9 @@ proof fn higher_price_bounds(model: Model, price: Price, high: Price, outer: [Bo
 proof fn nothing_bounds(model: Model, price: Price, inner: [Bool]) {
   require inner.size == model.blocks.size, every is_dug in inner { not is_dug }
   claim is_inner_bound(model, price, inner)
-
-  prove every other: List<Bool> { scores.either(other, inner) == other }
 }
 
 proof fn everything_bounds(model: Model, price: Price, outer: [Bool]) {
   require outer.size == model.blocks.size, every is_dug in outer { is_dug }
   claim is_outer_bound(model, price, outer)
-
-  prove every other: List<Bool> {
-    if other.size == outer.size { scores.both(other, outer) == other }
-  }
 }

@@ -24,20 +24,11 @@ proof fn widens_once(spread: Spread, dx: Int, dy: Int, near: Int, far: Int) {
   claim if near <= far and rules.reaches(spread, dx, dy, near) {
     rules.reaches(spread, dx, dy, far)
   }
-
-  if 0 < near <= far { squares_rise(spread.units * near, spread.units * far) }
-}
-
-proof fn squares_rise(a: Int, b: Int) {
-  require 0 <= a <= b
-  claim a * a <= b * b
 }
 
 proof fn cone_widens(spread: Spread, dx: Int, dy: Int, far: Int) {
   claim every near: Int {
     if near <= far and rules.reaches(spread, dx, dy, near) { rules.reaches(spread, dx, dy, far) }
-  } by {
-    widens_once(spread, dx, dy, near, far)
   }
 }
 
@@ -54,7 +45,6 @@ proof fn cone_is_within_reach(spread: Spread, lower: Position) {
       -reach <= at.x - lower.x <= reach and -reach <= at.y - lower.y <= reach
     }
   } by {
-    widens_once(spread, at.x - lower.x, at.y - lower.y, lower.bench - at.bench, lower.bench)
     offset_is_within_radius(at.x - lower.x, spread.units * lower.bench)
     offset_is_within_radius(at.y - lower.y, spread.units * lower.bench)
   }

@@ -35,7 +35,6 @@ proof fn total_when_paid(balances: [Int], dug: [Bool], lower: Size, upper: Size,
       + (if dug[upper] { amount } else { 0 })
 
   debited = balances.with_item_at(lower, balances[lower] - amount)
-  total_with(balances, dug, lower, balances[lower] - amount)
   total_with(debited, dug, upper, debited[upper] + amount)
 }
 
@@ -62,15 +61,7 @@ proof fn payment_is_fair(
     paid(balances, payment.lower, payment.upper, Int(payment.amount)),
   )
 
-  after = paid(balances, payment.lower, payment.upper, Int(payment.amount))
   total_when_paid(balances, dug, payment.lower, payment.upper, Int(payment.amount))
-  prove every other: List<Bool> {
-    if rules.can_be_dug(model, other) {
-      scores.score_in(model, price, other) <= rules.total(after, other)
-    }
-  } by {
-    total_when_paid(balances, other, payment.lower, payment.upper, Int(payment.amount))
-  }
 }
 
 spec fn is_settled_at(bounds: Bounds, outline: Outline, at: Position, balance: Int) -> Bool {
@@ -103,10 +94,12 @@ proof fn settled_pit_is_best(
     cut = scores.both(other, outer)
     grown = scores.either(cut, inner)
     scores.pits_combine(model, other, outer)
-    scores.pits_combine(model, cut, inner)
-    prove scores.score_in(model, price, other) <= scores.score_in(model, price, cut)
-    prove scores.score_in(model, price, cut) <= scores.score_in(model, price, grown)
-    prove scores.score_in(model, price, grown) <= rules.total(balances, grown)
+
+    // The bounds hold, and so do the payments.
+    prove scores.score_in(model, price, other)
+      <= scores.score_in(model, price, cut)
+      <= scores.score_in(model, price, grown)
+      <= rules.total(balances, grown)
     scores.totals_compare(balances, grown, balances, dug)
     scores.better_scores_higher(model, price, dug, other)
   }

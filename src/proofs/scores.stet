@@ -42,10 +42,6 @@ pub proof fn scores_rise(model: Model, low: Price, high: Price, dug: [Bool]) {
   require low <= high
   claim score_in(model, low, dug) <= score_in(model, high, dug)
 
-  prove every block in model.blocks {
-    rules.cents_of(block.rock, model.costs, low) <= rules.cents_of(block.rock, model.costs, high)
-  }
-
   totals_compare(scores(model, low), dug, scores(model, high), dug)
 }
 
@@ -75,7 +71,6 @@ pub proof fn what_is_left_out_pays(model: Model, price: Price, best: [Bool], oth
   require is_best(model, price, best), can_be_dug(model, other)
   claim score_in(model, price, only_first(best, other)) >= 0
 
-  pits_combine(model, best, other)
   best_scores_highest(model, price, best, both(best, other))
   totals_split(scores(model, price), best, other)
 }
@@ -85,7 +80,6 @@ pub proof fn what_is_added_loses(model: Model, price: Price, best: [Bool], other
   require is_best(model, price, best), can_be_dug(model, other)
   claim score_in(model, price, only_first(other, best)) <= 0
 
-  pits_combine(model, best, other)
   best_scores_highest(model, price, best, either(best, other))
   totals_split(scores(model, price), other, best)
 }
@@ -110,9 +104,7 @@ pub proof fn best_pits_nest(model: Model, low: Price, inner: [Bool], high: Price
   what_is_added_loses(model, high, outer, inner)
   scores_rise(model, low, high, outside)
   score_is_value_then_size(model, low, outside)
-  prove blocks_in(model, outside) == 0
   dug_block_counts(model, outside)
-  prove every i in 0..inner.size { not outside[i] }
 }
 
 pub proof fn best_pit_pays(model: Model, price: Price, best: [Bool]) {
@@ -126,5 +118,4 @@ pub proof fn best_pit_pays(model: Model, price: Price, best: [Bool]) {
   best_scores_highest(model, price, best, nothing)
   prove score_in(model, price, nothing) == 0
   score_is_value_then_size(model, price, best)
-  dug_block_counts(model, best)
 }
