@@ -26,6 +26,7 @@ test "however calls and rounds interleave, each call gets its own best pit, once
   var study = Study(model), asked = List<Price>(), answers = List<Answer>()
   for action in actions {
     match action {
+      :open(dollars) if asked.size == 500 => expect study.open(Price(dollars)) fails TooManyCalls {}
       :open(dollars) => {
         study.open(Price(dollars))
         asked.push(Price(dollars))
@@ -38,8 +39,13 @@ test "however calls and rounds interleave, each call gets its own best pit, once
   pits = answers.map(answer => answer.pit).sorted_by(pit => pit.price)
   expect pits.map(pit => pit.price) == asked.sorted()
 
+  // Answers at one price have to be the same, so just one of each is left to check.
+  var different = pits
+  different.dedup()
+  expect different.size == Set.of(asked).size
+
   var at_lower_price = List<Block>()
-  for pit in pits {
+  for pit in different {
     is_dug = reference.best_by_library(model, pit.price)
     expect model.blocks.map(block => pit.outline.holds(block.at)) == is_dug
 
