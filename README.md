@@ -1,3 +1,87 @@
 # Open Pit Outlines
 
-A TCP server that finds the most valuable open pit in a block model. It answers several prices at once.
+A TCP server that finds the most valuable open pit in a block model, for several metal prices at
+once. Pits grow as the price rises, so each pit that it finishes narrows the searches still running.
+
+    stet build
+    tmp/main --listen 127.0.0.1:7070
+
+Here bash sends a cross-section five blocks wide and two deep, with two blocks of ore under waste:
+
+    $ exec 3<>/dev/tcp/127.0.0.1/7070
+    $ cat >&3 <<END
+    model 5 1 2 spread 1 mining 2 milling 8
+    block 0 0 0 100 0
+    block 1 0 0 100 0
+    block 2 0 0 100 0
+    block 3 0 0 100 0
+    block 1 0 1 100 80
+    block 2 0 1 100 40
+    end
+    price 30
+    price 30.01
+    END
+    $ head -5 <&3
+    ready 10
+    pit 30.01 tonnes 600 value 801.20 searched 10
+    1 2 2 1 0
+    pit 30.00 tonnes 400 value 800.00 searched 10
+    1 2 1 0 0
+
+At 30.00 the second block of ore only breaks even, so the smaller pit wins.
+
+## The protocol
+A connection sends one model, and then its calls. Everything is lines of text. There's no sign-in
+or encryption, and nothing is saved: a model belongs to its connection, and goes when that closes.
+
+| The client sends | Meaning |
+|-|-|
+| `model WIDTH LENGTH BENCHES spread S mining M milling P` | The model's size in blocks: up to 250 on a side, and 250,000 in all. The pit's wall steps back S block widths for each bench, from 0.01 to 4, so 1 is 45° if blocks are cubes. M and P are costs for a tonne, up to 10,000. |
+| `block X Y BENCH TONNES METAL` | One block, in any order. Coordinates start at 0, and bench 0 is the top. Tonnes and recoverable metal are whole numbers up to 1,000,000. A block that's left out is air. |
+| `end` | Ends the upload. The server replies `ready BLOCKS`. |
+| `price PRICE` | Opens a call, at a price of up to 100,000 for a unit of metal. There's no need to wait for one call before opening the next. A connection may open 500. |
+
+Prices, costs and the spread have up to two decimal places, and nothing is ever rounded. A block is
+worth `max(METAL × PRICE − TONNES × P, 0) − TONNES × M`. Digging it means digging every block whose
+center is n benches higher and at most n × S widths to the side, for any n.
+
+Calls are answered as they finish, each by `pit PRICE tonnes T value V searched N` and then its
+outline. That's a line for each Y, which gives the number of benches dug at each X, air included. N
+is how many blocks the other calls' pits had left to search, and is the only part that depends on
+them.
+
+A bad line gets `error line NUMBER: WHY` once the open calls are answered, and closes the
+connection. Ten idle minutes, a full server or a shutdown gets `error WHY`.
+
+## How it works
+- src/search.stet and src/forest.stet find a maximum flow by Hochbaum's pseudoflow algorithm.
+- src/study.stet runs four searches at a time, in rounds. Between rounds it narrows each to the
+  blocks between the nearest finished pits (src/bounds.stet), and keeps the flow among those.
+- src/pit.stet checks each search's pit against its flow before it's sent or narrows anything.
+- src/talk.stet handles a connection, and src/protocol.stet reads and writes its lines.
+- src/rules.stet states the rules for the proofs, whose lemmas are in src/proofs/.
+
+On four cores, 40 prices for an ore body in 249,600 blocks took 1.8 s, against 24 s with each on a
+connection of its own. The slowest case tried, 500 prices on scattered ore at the widest spread,
+took 35 s and 170 MB.
+
+## What's proved, and what's tested
+**Checked on every call, by a check that's proved.** The search itself isn't proved. But any pit that
+passes the check, however it was narrowed, is proved to keep these rules:
+- Every block in the cone above a dug block is dug.
+- No set of blocks that could be dug is worth more, or is worth the same with fewer blocks.
+- It contains the pit of every lower price, and it's the only possible answer for its own.
+- It makes a profit, unless it's empty.
+
+If a pit failed the check, its connection would be dropped and the fault logged.
+
+**Proved.** A pit's value and tonnage are the exact sums over the blocks inside its outline. A call
+stays open until it's given one answer, at its own price and from its own model.
+
+**Only tested.**
+- That searches finish and pass the check. They're compared with trying every set of blocks, and with
+  the graph library's maximum flow.
+- That finished pits really do shrink the other searches.
+- Reading the upload into a model, writing the answers out, and all else about connections.
+- That the largest numbers don't overflow, which is also checked at run time. test/run.stet sends
+  them, and the largest models, through the built server.
