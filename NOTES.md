@@ -19,9 +19,11 @@ SPEC.md is a short brief. These are the choices in it that change the answers.
 4. A pit's value and tonnage are the exact sums over the blocks inside its outline.
 5. My other calls can make an answer come sooner, but never change it.
 6. Each call that I open is answered once, from my own model.
+7. If my input is cut short, I'm told so, and the part of a line that arrived is never acted on.
 
 ## Other rules
 - A client may close its sending side after its last call, and still gets every answer.
+- A client that closes without having sent anything gets no reply.
 - A price that's asked twice is answered twice, and counts twice toward the connection's calls.
 - A line may end in LF or CR LF, and has at most 256 bytes. A blank line is a bad line.
 - A client that's waiting for an answer isn't idle. One that's silent for 30 s partway through a

@@ -51,7 +51,9 @@ is how many blocks the other calls' pits had left to search, and is the only par
 them.
 
 A bad line gets `error line NUMBER: WHY` once the open calls are answered, and closes the
-connection. Ten idle minutes, a full server or a shutdown gets `error WHY`.
+connection. So does input that's cut short, by ending partway through a line or before the upload's
+`end`. Every line needs its newline, even the last, since `price 2` could be the start of `price 25`.
+Ten idle minutes, a full server or a shutdown gets `error WHY`.
 
 ## How it works
 - src/search.stet and src/forest.stet find a maximum flow by Hochbaum's pseudoflow algorithm.

@@ -1,6 +1,7 @@
 // These tests run the real main on a simulated network and clock.
 import tasks
 import server/scenarios { checkpoint, close, send_sigterm, wait, write_bytes }
+import ./client { Client, Heard }
 
 const header = "model 5 1 2 spread 1 mining 2 milling 8\n"
 
@@ -29,6 +30,15 @@ fn with_server(scenario: fn()) {
 // Sends text on the named connection, which stays open, and returns what arrives within a second.
 fn send(connection: Str, text: Str) -> Text {
   write_bytes(connection, text, 1s).bytes().utf8_lossy()
+}
+
+// Sends the text and closes the sending side. Returns all that the server says before it closes.
+fn send_only(text: Str) -> Text {
+  caller = Client(text)
+  caller.stop_sending()
+  heard = caller.listen()
+  expect heard.state == :closed
+  heard.text
 }
 
 test "a model is accepted however its lines are split" with scenarios {
@@ -154,6 +164,40 @@ test "the call after the last that's allowed is refused, and all the others answ
     lines = send("a", section + "price 30\n".repeat(501))
     expect lines.count("pit 30.00 tonnes 400 value 800.00") == 500
     expect lines.ends_with("error line 509: a connection may open at most 500 calls\n")
+  })
+}
+
+test "a last call with no newline is refused, after the others are answered" with scenarios {
+  with_server(() => {
+    expect send_only(section + "price 30\nprice 2")
+      == "ready 10\n{small_pit(10)}error line 10: the input ended partway through a line\n"
+  })
+}
+
+test "wherever its input is cut short, a client is told" with scenarios {
+  with_server(() => {
+    whole = (section + "price 30\n").replace("\n", each("\n", "\r\n"))
+    for size in 1..=whole.size {
+      sent = whole[..size]
+      lines = sent.count("\n")
+      var expected = ""
+      if lines >= 8 { expected.add("ready 10\n") }
+      if lines == 9 { expected.add(small_pit(searched: 10)) }
+      if not sent.ends_with("\n") {
+        expected.add("error line {lines + 1}: the input ended partway through a line\n")
+      } else if lines < 8 {
+        expected.add("error line {lines + 1}: the input ended partway through the upload\n")
+      }
+
+      expect send_only(sent) == expected
+    }
+  })
+}
+
+test "a client that sends nothing, or speaks HTTP, gets no reply" with scenarios {
+  with_server(() => {
+    expect send_only("") == ""
+    expect send_only("POST / HTTP/1.1\r\n\r\n{section}") == ""
   })
 }
 

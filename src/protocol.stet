@@ -56,6 +56,14 @@ pub fn too_many_calls() -> BadLine {
   BadLine { message: "a connection may open at most {study.max_calls} calls" }
 }
 
+pub fn unfinished_line() -> BadLine {
+  BadLine { message: "the input ended partway through a line" }
+}
+
+pub fn unfinished_upload() -> BadLine {
+  BadLine { message: "the input ended partway through the upload" }
+}
+
 pub fn ready_reply(model: Model) -> Text { "ready {model.blocks.size}\n" }
 
 // A line of totals, and then a line of depths for each row of the model.

@@ -29,14 +29,26 @@ pub const options: listener.Options = listener.Options {
 type Input { line_number: Int = 0 }
 
 fn Input.next(edit self, edit connection: listener.Connection) -> Text {
+  line = connection.read_line(max_line_size) catch :closed { @end(connection) }
   @line_number += 1
-  connection.read_line(max_line_size).utf8_lossy()
+  line.utf8_lossy()
 }
 
 fn Input.next_if_arrived(edit self, edit connection: listener.Connection) -> Text? {
-  line = try connection.read_line_or(max_line_size, never_woken, () => true)
+  arrived = connection.read_line_or(max_line_size, never_woken, () => true) catch :closed {
+    @end(connection)
+  }
+
+  line = try arrived
   @line_number += 1
   line.utf8_lossy()
+}
+
+// Part of a line is never acted on, since `price 2` may be the start of `price 25`.
+fn Input.end(edit self, connection: listener.Connection) -> never {
+  @line_number += 1
+  if connection.buffered_size() > 0 { fail protocol.unfinished_line() }
+  fail listener.EndReason.closed
 }
 
 pub fn handle_connection(edit connection: listener.Connection) {
@@ -55,11 +67,14 @@ pub fn handle_connection(edit connection: listener.Connection) {
 
 fn receive_model(edit connection: listener.Connection, edit input: Input) -> Model {
   var upload = Upload(protocol.parse_header(input.next(edit connection)))
-  while protocol.parse_block(input.next(edit connection)) is some(block) {
+  loop {
+    line = input.next(edit connection) catch listener.EndReason.closed {
+      fail protocol.unfinished_upload()
+    }
+
+    block = protocol.parse_block(line) else return upload.finish()
     upload.add(block) catch reason { fail protocol.misplaced(reason) }
   }
-
-  upload.finish()
 }
 
 // Takes calls until the input ends. However it ends, the calls that are open are answered first, so
