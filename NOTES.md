@@ -27,5 +27,7 @@ SPEC.md is a short brief. These are the choices in it that change the answers.
 - A price that's asked twice is answered twice, and counts twice toward the connection's calls.
 - A line may end in LF or CR LF, and has at most 256 bytes. A blank line is a bad line.
 - A client that's waiting for an answer isn't idle. One that's silent for 30 s partway through a
-  line or an upload is disconnected.
-- A shutdown gives open calls about three seconds. A connection that still has some is then reset.
+  line or an upload is told that it was idle, once its open calls are answered, and is disconnected.
+- A client that holds up its answers, by reading none of them for a minute, is reset.
+- A shutdown gives open calls about three seconds. A connection that still has some is then reset,
+  so that it can't be taken for one that was answered in full.

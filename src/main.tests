@@ -231,3 +231,144 @@ test "a shutdown doesn't wait for an idle client" with scenarios {
     expect send("a", "") == "error the server is stopping\n"
   })
 }
+
+const idle_goodbye = "error the connection was idle for too long\n"
+const stopping_goodbye = "error the server is stopping\n"
+
+// Each stops partway through a line or an upload, and is paired with the replies that it has
+// earned.
+fn unfinished_input() -> (Text, Text) {
+  each(
+    ("model 5 1", ""),
+    (header, ""),
+    (header + "block 0 0", ""),
+    (header + "block 0 0 0 100 0\n", ""),
+    (section + "price 3", "ready 10\n"),
+    (section + "price 30\nprice 3", "ready 10\n" + small_pit(searched: 10)),
+  )
+}
+
+test "silence partway through a line or an upload is allowed for 30 s" with scenarios {
+  with_server(() => {
+    (sent, replies) = unfinished_input()
+    caller = Client(sent)
+    wait(28s)
+    expect caller.listen() == Heard { text: replies, state: :open }
+    wait(1s)
+    expect caller.listen() == Heard { text: idle_goodbye, state: :closed }
+  })
+}
+
+test "a client has ten minutes to begin its upload" with scenarios {
+  with_server(() => {
+    caller = Client("")
+    wait(598s)
+    expect caller.listen() == Heard { text: "", state: :open }
+    wait(1s)
+    expect caller.listen() == Heard { text: idle_goodbye, state: :closed }
+  })
+}
+
+test "an upload may take any time, if it's never silent for 30 s" with scenarios {
+  with_server(() => {
+    caller = Client("")
+    for piece in (section + "price 30\n").bytes.chunks(6) {
+      caller.send(piece.utf8_lossy())
+      wait(29s)
+    }
+
+    expect caller.listen() == Heard { text: "ready 10\n" + small_pit(searched: 10), state: :open }
+  })
+}
+
+// Work takes no time in a scene, so calls only stay open while their client is slow to read. These
+// have answers of about 2 KB, and the server waits once 64 KB are unread.
+const many_calls = "model 250 4 1 spread 1 mining 1 milling 1\nend\n" + "price 1\n".repeat(100)
+
+test "a client that's waiting for an answer isn't idle" with scenarios {
+  with_server(() => {
+    caller = Client(many_calls)
+    var text = ""
+    for _ in 0..30 {
+      wait(25s)
+      text.add(caller.listen(max_bytes: 4000).text)
+    }
+
+    rest = caller.listen()
+    expect (text + rest.text).count("pit 1.00") == 100
+    expect rest.state == :open
+
+    // Its ten minutes begin at the last answer.
+    wait(590s)
+    expect caller.listen() == Heard { text: "", state: :open }
+    wait(15s)
+    expect caller.listen() == Heard { text: idle_goodbye, state: :closed }
+  })
+}
+
+test "a client that stalls partway through a line still gets its open calls' answers"
+    with scenarios {
+  with_server(() => {
+    caller = Client(many_calls + "price 2")
+    wait(45s)
+    heard = caller.listen()
+    expect heard.text.count("pit") == 100
+    expect heard.text.ends_with(" 0\n" + idle_goodbye)
+    expect heard.state == :closed
+  })
+}
+
+test "a client that reads none of its answers for a minute is reset" with scenarios {
+  with_server(() => {
+    (slow, stuck) = (Client(many_calls), Client(many_calls))
+    wait(59s)
+    expect slow.listen().text.count("pit 1.00") == 100
+    wait(2s)
+    expect stuck.listen().state == :reset
+  })
+}
+
+test "a shutdown lets open calls finish for three seconds" with scenarios {
+  with_server(() => {
+    caller = Client(many_calls)
+    is_sending = each(true, false)
+    if not is_sending { caller.stop_sending() }
+    wait(1s)
+    since = checkpoint()
+    (_, heard) = tasks.all(
+      () => send_sigterm(),
+      () => {
+        wait(3s)
+        caller.listen()
+      },
+    )
+
+    expect heard.text.count("pit 1.00") == 100
+    expect heard.text.ends_with(if is_sending { " 0\n" + stopping_goodbye } else { " 0\n" })
+    expect heard.state == :closed
+    expect since.exit_codes() == [0]
+  })
+}
+
+test "a shutdown resets a connection whose calls are still open after that" with scenarios {
+  with_server(() => {
+    caller = Client(many_calls)
+    if each(true, false) { caller.stop_sending() }
+    wait(1s)
+    since = checkpoint()
+    send_sigterm()
+    expect 3000 <= checkpoint().at - since.at <= 4000
+    expect since.exit_codes() == [0]
+    expect caller.listen().state == :reset
+  })
+}
+
+test "a shutdown partway through a line or an upload is reported" with scenarios {
+  with_server(() => {
+    (sent, replies) = unfinished_input()
+    caller = Client(sent)
+    expect caller.listen() == Heard { text: replies, state: :open }
+    send_sigterm()
+    expect caller.listen() == Heard { text: stopping_goodbye, state: :closed }
+  })
+}
