@@ -21,6 +21,7 @@ pub fn Grid.has(self, at: Position) -> Bool {
 // Blocks are numbered along each row, then row by row, and then from the top bench down.
 pub fn Grid.index_of(self, at: Position) -> Size {
   require @has(at)
+  claim result < @block_count() and @position_of(result) == at
 
   (at.bench * @length + at.y) * @width + at.x
 }

@@ -46,30 +46,67 @@ pub type Model {
   claim every index, block in @blocks { @grid.has(block.at) and @grid.index_of(block.at) == index }
 
 // A model whose blocks are still arriving.
-pub type Upload { header: Header, rocks: List<Rock?> }
+pub type Upload {
+  pub readonly header: Header,
+  pub readonly given: ProofOnly<List<Block>> = proof_only([]),  // every block that's been accepted
+  rocks: List<Rock?>,
+}
+  claim @rocks.size == @header.grid.block_count()
+  claim every block in @given {
+    @header.grid.has(block.at) and @rocks[@header.grid.index_of(block.at)] == block.rock
+  }
+  claim every index, held in @rocks {
+    if held is some(rock) {
+      @given.has(Block { at: @header.grid.position_of(index), rock })
+    }
+  }
 
 pub type Misplaced = outside_model | given_twice
 
 pub fn Upload.new(header: Header) -> Upload {
+  claim result.header == header and result.given.is_empty()
+
   Upload { header, rocks: List<Rock?>.filled(header.grid.block_count(), none) }
 }
 
 pub fn Upload.add(edit self, block: Block) {
+  claim @header == old @header
+  claim @given == if succeeds { old @given + [block] } else { old @given }
+
+  // A block is refused for just these reasons.
+  claim (fails :outside_model) == not rules.is_in_grid(@header.grid, block.at)
+  claim (fails :given_twice) == (old @given).any(other => other.at == block.at)
+
   if not @header.grid.has(block.at) { fail Misplaced.outside_model }
   edit rock = @rocks[@header.grid.index_of(block.at)]
   if rock is not none { fail Misplaced.given_twice }
   rock = block.rock
+  @given = proof_only(@given + [block])
 }
 
 // A block that wasn't given is air.
 pub fn Upload.finish(self) -> Model {
+  claim rules.is_model_of(result, @header, @given)
+
   Header { grid, spread, costs } = @header
   blocks = List.filled_by(grid.block_count(), index => Block {
     at: grid.position_of(index),
     rock: @rocks[index] else air,
   })
 
-  Model { grid, spread, costs, blocks, steps: cone.basic_steps(grid, spread) }
+  model = Model { grid, spread, costs, blocks, steps: cone.basic_steps(grid, spread) }
+  proof each_position_has_one_block(model)
+  model
+}
+
+proof fn each_position_has_one_block(model: Model) {
+  claim rules.fills_its_grid(model)
+
+  prove every at: Position {
+    model.blocks.count(block => block.at == at) == Int(rules.is_in_grid(model.grid, at))
+  } by {
+    prove if rules.is_in_grid(model.grid, at) { model.blocks[model.grid.index_of(at)].at == at }
+  }
 }
 
 // A block's score is its value, scaled up, less one. The scale is more than the number of blocks,

@@ -2,12 +2,29 @@
 // code that it judges.
 import ./cone { Spread }
 import ./grid { Grid, Position }
-import ./model { Costs, Model, Price, Rock }
+import ./model { Block, Costs, Header, Model, Price, Rock }
 import ./outline { Outline }
 
 pub spec fn is_in_grid(grid: Grid, at: Position) -> Bool {
   at.x < grid.width and at.y < grid.length and at.bench < grid.benches
 }
+
+// The model has one block at each position in its grid, and none anywhere else.
+pub spec fn fills_its_grid(model: Model) -> Bool {
+  every at: Position {
+    model.blocks.count(block => block.at == at) == Int(is_in_grid(model.grid, at))
+  }
+}
+
+// The model holds each block as it was uploaded, with air elsewhere.
+pub spec fn is_model_of(model: Model, header: Header, given: [Block]) -> Bool {
+  (model.grid, model.spread, model.costs) == (header.grid, header.spread, header.costs)
+    and fills_its_grid(model)
+    and (every block in given { model.blocks.has(block) })
+    and every block in model.blocks { given.has(block) or is_air(block.rock) }
+}
+
+pub spec fn is_air(rock: Rock) -> Bool { rock.tonnes == 0 and rock.metal == 0 }
 
 // A cone's radius grows by `spread`, which is kept in hundredths, with each bench that it rises.
 pub spec fn reaches(spread: Spread, dx: Int, dy: Int, up: Int) -> Bool {
