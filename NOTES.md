@@ -26,6 +26,8 @@ SPEC.md is a short brief. These are the choices in it that change the answers.
 - A client that closes without having sent anything gets no reply.
 - A price that's asked twice is answered twice, and counts twice toward the connection's calls.
 - A line may end in LF or CR LF, and has at most 256 bytes. A blank line is a bad line.
+- Words are separated by any spaces or tabs. A number may have a sign and leading zeros. A price, a
+  cost or the spread may also have an exponent, or zeros past its second decimal place.
 - A client that's waiting for an answer isn't idle. One that's silent for 30 s partway through a
   line or an upload is told that it was idle, once its open calls are answered, and is disconnected.
 - A client that holds up its answers, by reading none of them for a minute, is reset.

@@ -3,6 +3,7 @@ import ./cone { Spread, Widths }
 import ./grid { Coordinate, Grid, Position, Side }
 import ./model { Block, Cost, Costs, Header, Metal, Model, Money, Price, Rock, Tonnes }
 import ./study { Answer }
+import ./wire
 
 pub const max_line_size = 256
 
@@ -11,6 +12,11 @@ pub data BadLine { message: Text }
 
 // model WIDTH LENGTH BENCHES spread WIDTHS mining COST milling COST
 pub fn parse_header(line: Str) -> Header {
+  claim if succeeds { wire.says_header(line, result) }
+  claim every header: Header {
+    if wire.says_header(line, header) { succeeds }
+  }
+
   ["model", width, length, benches, "spread", spread, "mining", mining, "milling", milling] =
     line.words().list()
       else fail expected("model WIDTH LENGTH BENCHES spread WIDTHS mining COST milling COST")
@@ -24,6 +30,12 @@ pub fn parse_header(line: Str) -> Header {
 
 // Returns none for the line that ends the upload.
 pub fn parse_block(line: Str) -> Block? {
+  claim if succeeds and result is some(block) { wire.says_block(line, block) }
+  claim (succeeds and result is none) == wire.says_end(line)
+  claim every block: Block {
+    if wire.says_block(line, block) { succeeds }
+  }
+
   match line.words().list() {
     ["end"] => none
     ["block", x, y, bench, tonnes, metal] => Block {
@@ -40,6 +52,11 @@ pub fn parse_block(line: Str) -> Block? {
 
 // price PRICE
 pub fn parse_call(line: Str) -> Price {
+  claim if succeeds { wire.says_call(line, result) }
+  claim every price: Price {
+    if wire.says_call(line, price) { succeeds }
+  }
+
   ["price", word] = line.words().list() else fail expected("price PRICE")
   if Money.read(word) is some(amount) and Price.of(amount) is some(price) { return price }
   fail bad_decimal("a price", "0", model.max_price)
