@@ -3,9 +3,12 @@
 import net
 import tasks
 import server/listener
-import ./model { Model, Upload }
+import ./model { Block, Header, Model, Upload }
 import ./protocol { BadLine, max_line_size }
 import ./study { Study, TooManyCalls }
+import ./wire
+
+part proofs/talk
 
 // A round of this size takes about 50 ms, which is long beside the copy of each search that it
 // makes.
@@ -29,7 +32,13 @@ pub const options: listener.Options = listener.Options {
 type Input { line_number: Int = 0 }
 
 fn Input.next(edit self, edit connection: listener.Connection) -> Text {
+  claim if succeeds and old is_between_lines(connection) {
+    is_between_lines(connection) and lines_read(connection) == old lines_read(connection) + [result]
+  }
+
+  spec before = connection.consumed
   line = connection.read_line(max_line_size) catch :closed { @end(connection) }
+  proof one_more_line(before, line, connection.had_crlf)
   @line_number += 1
   line.utf8_lossy()
 }
@@ -66,8 +75,18 @@ pub fn handle_connection(edit connection: listener.Connection) {
 }
 
 fn receive_model(edit connection: listener.Connection, edit input: Input) -> Model {
+  // The model is the one that the client's bytes describe, however they were split.
+  spec is_new = (old connection).consumed.is_empty() and not (old connection).needs_crlf()
+  claim if succeeds and is_new { wire.says_model(lines_read(connection), result) }
+
   var upload = Upload(protocol.parse_header(input.next(edit connection)))
   loop {
+    invariant if is_new {
+      is_between_lines(connection)
+        and says_upload(lines_read(connection), upload.header, upload.given)
+    }
+
+    spec lines = lines_read(connection)
     line = input.next(edit connection) catch listener.EndReason.closed {
       fail protocol.unfinished_upload()
     }

@@ -1,6 +1,7 @@
 // What the protocol's text says, in the terms that claims use. As in rules.stet, none of this runs,
 // and it calls none of the code that it judges.
-import ./model { Block, Header, Price }
+import ./model { Block, Header, Model, Price }
+import ./rules
 
 type Hundredths = Decimal(2)
 
@@ -25,6 +26,24 @@ pub spec fn says_block(line: [u8], block: Block) -> Bool {
 }
 
 pub spec fn says_end(line: [u8]) -> Bool { line.word_list() is ["end"] }
+
+// The lines are a header, some blocks and `end`. The model has that header and each of those
+// blocks, with air elsewhere.
+pub spec fn says_model(lines: [Text], model: Model) -> Bool {
+  if lines.size < 2 { return false }
+  middle = lines[1..lines.size - 1]
+  says_header(lines[0], Header { grid: model.grid, spread: model.spread, costs: model.costs })
+    and says_end(lines[lines.size - 1])
+    and rules.fills_its_grid(model)
+    and middle.all(line => model.blocks.any(block => says_block(line, block)))
+    and model.blocks.all(
+      block => rules.is_air(block.rock) or middle.any(line => says_block(line, block))
+    )
+}
+
+pub spec fn lines_of(input: [u8]) -> [Text] { input.line_list().map(line => line.utf8_lossy()) }
+
+pub spec fn is_whole_lines(input: [u8]) -> Bool { input.size == 0 or input[input.size - 1] == '\n' }
 
 pub spec fn says_call(line: [u8], price: Price) -> Bool {
   line.word_list() is ["price", amount] and says_hundredths(amount, price.units)

@@ -1,0 +1,27 @@
+// Why reading a line at a time gives the lines of the whole input.
+part of talk
+
+spec fn lines_read(connection: listener.Connection) -> [Text] { wire.lines_of(connection.consumed) }
+
+spec fn is_between_lines(connection: listener.Connection) -> Bool {
+  wire.is_whole_lines(connection.consumed) and not connection.needs_crlf()
+}
+
+// The lines are a header and then some blocks.
+spec fn says_upload(lines: [Text], header: Header, given: [Block]) -> Bool {
+  lines.size == 1 + given.size
+    and wire.says_header(lines[0], header)
+    and every i, block in given { wire.says_block(lines[1 + i], block) }
+}
+
+proof fn one_more_line(before: [u8], line: [u8], had_crlf: Bool) {
+  decreases before.size
+  claim if wire.is_whole_lines(before)
+      and not line.has('\n')
+      and (had_crlf or line.last() != some('\r')) {
+    (before + line + listener.line_ending(had_crlf)).line_list() == before.line_list() + [line]
+  }
+
+  end = before.find_or_end('\n')
+  if end < before.size { one_more_line(before[end + 1..], line, had_crlf) }
+}
