@@ -2,8 +2,11 @@
 import ./cone { Spread, Widths }
 import ./grid { Coordinate, Grid, Position, Side }
 import ./model { Block, Cost, Costs, Header, Metal, Model, Money, Price, Rock, Tonnes }
+import ./outline { Depth }
 import ./study { Answer }
 import ./wire
+
+part proofs/protocol
 
 pub const max_line_size = 256
 
@@ -85,14 +88,63 @@ pub fn ready_reply(model: Model) -> Text { "ready {model.blocks.size}\n" }
 
 // A line of totals, and then a line of depths for each row of the model.
 pub fn pit_reply(answer: Answer) -> Text {
-  Answer { pit, searched } = answer
-  var reply = "pit {pit.price} tonnes {pit.tonnes} value {pit.value} searched {searched}\n"
-  for row in pit.outline.rows {
-    reply.add(row.map(depth => "{depth}").join(" "))
+  proved require every row in answer.pit.outline.rows { not row.is_empty() }
+  claim wire.says_answer(result, answer)
+
+  var reply = totals_line(answer) + "\n"
+  for y, row in answer.pit.outline.rows {
+    invariant says_rows(reply, answer, y)
+
+    line = depths_line(row)
+    proof one_more_row(reply, line, answer, y)
+    reply.add(line)
     reply.add("\n")
   }
 
   reply
+}
+
+fn totals_line(answer: Answer) -> Text {
+  claim wire.says_totals(result, answer) and not result.has('\n')
+
+  Answer { pit, searched } = answer
+  proof {
+    amount_reads_back(pit.price)
+    amount_reads_back(pit.value)
+    whole_reads_back(pit.tonnes)
+    whole_reads_back(searched)
+  }
+
+  line_of([
+    "pit",
+    "{pit.price}",
+    "tonnes",
+    "{pit.tonnes}",
+    "value",
+    "{pit.value}",
+    "searched",
+    "{searched}",
+  ])
+}
+
+fn depths_line(row: [Depth]) -> Text {
+  proved require not row.is_empty()
+  claim wire.says_depths(result, row) and not result.has('\n')
+
+  words = row.map(depth => "{depth}")
+  prove every x, depth in row { is_word(words[x]) and parsed_int(words[x]) == Int(depth) } by {
+    whole_reads_back(Int(depth))
+  }
+
+  line_of(words)
+}
+
+fn line_of(words: [Text]) -> Text {
+  proved require not words.is_empty() and every word in words { is_word(word) }
+  claim result.parts(' ') == words and not result.has('\n')
+
+  proof words_split(words.map(word => word.bytes))
+  words.join(" ")
 }
 
 pub fn error_reply(line_number: Int, bad: BadLine) -> Text {

@@ -1,7 +1,9 @@
 // What the protocol's text says, in the terms that claims use. As in rules.stet, none of this runs,
 // and it calls none of the code that it judges.
 import ./model { Block, Header, Model, Price }
+import ./outline { Depth }
 import ./rules
+import ./study { Answer }
 
 type Hundredths = Decimal(2)
 
@@ -47,6 +49,28 @@ pub spec fn is_whole_lines(input: [u8]) -> Bool { input.size == 0 or input[input
 
 pub spec fn says_call(line: [u8], price: Price) -> Bool {
   line.word_list() is ["price", amount] and says_hundredths(amount, price.units)
+}
+
+// A client that splits the reply at newlines and spaces, and reads its numbers, gets this answer.
+pub spec fn says_answer(reply: [u8], answer: Answer) -> Bool {
+  (lines, rows) = (reply.parts('\n'), answer.pit.outline.rows)
+  lines.size == rows.size + 2
+    and says_totals(lines[0], answer)
+    and (every y, row in rows { says_depths(lines[1 + y], row) })
+    and lines[lines.size - 1].is_empty()
+}
+
+pub spec fn says_totals(line: [u8], answer: Answer) -> Bool {
+  line.parts(' ') is ["pit", price, "tonnes", tonnes, "value", value, "searched", searched]
+    and says_hundredths(price, answer.pit.price.units)
+    and parsed_int(tonnes) == answer.pit.tonnes
+    and says_hundredths(value, answer.pit.value.units)
+    and parsed_int(searched) == answer.searched
+}
+
+pub spec fn says_depths(line: [u8], row: [Depth]) -> Bool {
+  words = line.parts(' ')
+  words.size == row.size and every x, depth in row { parsed_int(words[x]) == Int(depth) }
 }
 
 pub spec fn says_hundredths(word: [u8], count: Int) -> Bool {
