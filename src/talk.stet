@@ -2,10 +2,10 @@
 // seen by another connection.
 import net
 import tasks
-import server/listener
-import ./model { Block, Header, Model, Upload }
+import server/listener { Connection }
+import ./model { Block, Header, Model, Price, Upload }
 import ./protocol { BadLine, max_line_size }
-import ./study { Study, TooManyCalls }
+import ./study { Answer, Study, TooManyCalls }
 import ./wire
 
 part proofs/talk
@@ -31,7 +31,7 @@ pub const options: listener.Options = listener.Options {
 // Counts the lines that have been read, so that an error can say which one was bad.
 type Input { line_number: Int = 0 }
 
-fn Input.next(edit self, edit connection: listener.Connection) -> Text {
+fn Input.next(edit self, edit connection: Connection) -> Text {
   claim if succeeds and old is_between_lines(connection) {
     is_between_lines(connection) and lines_read(connection) == old lines_read(connection) + [result]
   }
@@ -43,7 +43,7 @@ fn Input.next(edit self, edit connection: listener.Connection) -> Text {
   line.utf8_lossy()
 }
 
-fn Input.next_if_arrived(edit self, edit connection: listener.Connection) -> Text? {
+fn Input.next_if_arrived(edit self, edit connection: Connection) -> Text? {
   arrived = connection.read_line_or(max_line_size, never_woken, () => true) catch :closed {
     @end(connection)
   }
@@ -54,13 +54,37 @@ fn Input.next_if_arrived(edit self, edit connection: listener.Connection) -> Tex
 }
 
 // Part of a line is never acted on, since `price 2` may be the start of `price 25`.
-fn Input.end(edit self, connection: listener.Connection) -> never {
+fn Input.end(edit self, connection: Connection) -> never {
   @line_number += 1
   if connection.buffered_size() > 0 { fail protocol.unfinished_line() }
   fail listener.EndReason.closed
 }
 
-pub fn handle_connection(edit connection: listener.Connection) {
+spec fn is_right_answer(reply: [u8], model: Model) -> Bool {
+  last protocol.pit_reply(answer) returned _
+    and wire.says_answer(reply, answer)
+    and answer.pit.is_right_for(model)
+}
+
+pub fn handle_connection(edit connection: Connection) {
+  // It reads one model, from the start of its input.
+  claim receive_model.calls.size <= 1
+  claim before receive_model(current, _) { current.consumed == (old connection).consumed }
+
+  // All that it sends is an error, that model's size, or a right pit for that model.
+  claim before Connection.send(_, reply) {
+    reply.starts_with("error ")
+      or (last receive_model returned model
+        and (wire.says_ready(reply, model) or is_right_answer(reply, model)))
+  }
+
+  claim never uses network except [
+    Connection.read_line,
+    Connection.read_line_or,
+    Connection.send,
+    Connection.flush,
+  ]
+
   var input = Input {}
   connection.mark_idle()
 
@@ -68,13 +92,14 @@ pub fn handle_connection(edit connection: listener.Connection) {
   {
     model = receive_model(edit connection, edit input)
     connection.send(protocol.ready_reply(model))
-    answer_calls(edit connection, edit input, model)
+    var study = Study(model)
+    answer_calls(edit connection, edit input, edit study)
   } catch BadLine(bad) {
     connection.send(protocol.error_reply(input.line_number, bad))
   }
 }
 
-fn receive_model(edit connection: listener.Connection, edit input: Input) -> Model {
+fn receive_model(edit connection: Connection, edit input: Input) -> Model {
   // The model is the one that the client's bytes describe, however they were split.
   spec is_new = (old connection).consumed.is_empty() and not (old connection).needs_crlf()
   claim if succeeds and is_new { wire.says_model(lines_read(connection), result) }
@@ -86,7 +111,6 @@ fn receive_model(edit connection: listener.Connection, edit input: Input) -> Mod
         and says_upload(lines_read(connection), upload.header, upload.given)
     }
 
-    spec lines = lines_read(connection)
     line = input.next(edit connection) catch listener.EndReason.closed {
       fail protocol.unfinished_upload()
     }
@@ -98,8 +122,10 @@ fn receive_model(edit connection: listener.Connection, edit input: Input) -> Mod
 
 // Takes calls until the input ends. However it ends, the calls that are open are answered first, so
 // a client may close its sending side after its last call.
-fn answer_calls(edit connection: listener.Connection, edit input: Input, take model: Model) {
-  var study = Study(model)
+fn answer_calls(edit connection: Connection, edit input: Input, edit study: Study) {
+  // A round only fails if the connection is lost or a shutdown's time runs out.
+  claim answer_round failed _ or every price: Price { study.owed(price) == 0 }
+
   loop {
     open_calls(edit connection, edit input, edit study) catch end {
       while study.has_open_calls() { answer_round(edit connection, edit study) }
@@ -115,7 +141,15 @@ fn answer_calls(edit connection: listener.Connection, edit input: Input, take mo
 }
 
 // Opens every call that has arrived, and waits for one if there's nothing else to do.
-fn open_calls(edit connection: listener.Connection, edit input: Input, edit study: Study) {
+fn open_calls(edit connection: Connection, edit input: Input, edit study: Study) {
+  // Each price that's read opens one call, at that price.
+  claim protocol.parse_call failed _ or Study.open.calls.size == protocol.parse_call.calls.size
+  claim before Study.open(_, price) {
+    last protocol.parse_call returned asked
+      and asked == price
+      and Study.open.calls.size + 1 == protocol.parse_call.calls.size
+  }
+
   loop {
     line = if study.has_open_calls() {
       connection.idle_timeout = forever  // A client that's waiting for an answer isn't idle.
@@ -130,7 +164,19 @@ fn open_calls(edit connection: listener.Connection, edit input: Input, edit stud
   }
 }
 
-fn answer_round(edit connection: listener.Connection, edit study: Study) {
+fn answer_round(edit connection: Connection, edit study: Study) {
+  // Each of the round's answers is sent, once.
+  claim Study.run_round.calls.size <= 1
+  claim before Connection.send(_, reply) {
+    last Study.run_round returned answers
+      and answers.get(Connection.send.calls.size) is some(answer)
+      and wire.says_answer(reply, answer)
+  }
+
+  claim if succeeds {
+    last Study.run_round returned answers and Connection.send.calls.size == answers.size
+  }
+
   connection.flush()
   if tasks.is_canceled() { fail listener.EndReason.aborted }
   for answer in study.run_round(round_effort) { connection.send(protocol.pit_reply(answer)) }

@@ -51,6 +51,11 @@ pub spec fn says_call(line: [u8], price: Price) -> Bool {
   line.word_list() is ["price", amount] and says_hundredths(amount, price.units)
 }
 
+pub spec fn says_ready(reply: [u8], model: Model) -> Bool {
+  reply
+    == "ready " + signed_decimal(model.grid.width * model.grid.length * model.grid.benches) + "\n"
+}
+
 // A client that splits the reply at newlines and spaces, and reads its numbers, gets this answer.
 pub spec fn says_answer(reply: [u8], answer: Answer) -> Bool {
   (lines, rows) = (reply.parts('\n'), answer.pit.outline.rows)
