@@ -22,6 +22,8 @@ pub fn Outline.dig_to(edit self, at: Position) {
 }
 
 pub fn Outline.fits(self, grid: Grid) -> Bool {
+  claim result == rules.has_shape_of(self, grid)
+
   @rows.size == grid.length
     and @rows.all(row => row.size == grid.width and row.all(depth => depth <= grid.benches))
 }

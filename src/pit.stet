@@ -20,7 +20,7 @@ pub type Pit {
 
 pub spec fn Pit.is_right_for(self, model: Model) -> Bool {
   dug = rules.dug_by(model, @outline)
-  @outline.fits(model.grid)
+  rules.has_shape_of(@outline, model.grid)
     and rules.has_safe_walls(model.grid, model.spread, @outline)
     and rules.is_best(model, @price, dug)
     and @tonnes == rules.tonnes_in(model, dug)
@@ -34,14 +34,20 @@ pub proof fn pits_are_nested(model: Model, low: Pit, high: Pit) {
     if rules.is_inside(low.outline, block.at) { rules.is_inside(high.outline, block.at) }
   }
 
+  // So none of the depths in its reply is less.
+  claim every y, row in low.outline.rows {
+    every x, depth in row { depth <= high.outline.rows[y][x] }
+  }
+
   (inner, outer) = (rules.dug_by(model, low.outline), rules.dug_by(model, high.outline))
   scores.best_pits_nest(model, low.price, inner, high.price, outer)
+  depths_are_nested(model, low.outline, high.outline)
 }
 
 // A price has only one right answer, so other calls can't change it.
 pub proof fn a_price_has_one_pit(model: Model, a: Pit, b: Pit) {
   require a.is_right_for(model), b.is_right_for(model), a.price == b.price
-  claim rules.dug_by(model, a.outline) == rules.dug_by(model, b.outline)
+  claim a.outline == b.outline
   claim a.tonnes == b.tonnes and a.value == b.value
 
   pits_are_nested(model, a, b)

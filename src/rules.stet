@@ -36,6 +36,13 @@ pub spec fn is_in_cone(spread: Spread, lower: Position, upper: Position) -> Bool
   reaches(spread, upper.x - lower.x, upper.y - lower.y, lower.bench - upper.bench)
 }
 
+// The outline has a depth for each column, and none is below the model's floor.
+pub spec fn has_shape_of(outline: Outline, grid: Grid) -> Bool {
+  outline.rows.size == grid.length and every row in outline.rows {
+    row.size == grid.width and every depth in row { depth <= grid.benches }
+  }
+}
+
 pub spec fn is_inside(outline: Outline, at: Position) -> Bool {
   at.y < outline.rows.size
     and at.x < outline.rows[at.y].size

@@ -36,8 +36,11 @@ pub spec fn Study.owed(self, price: Price) -> Int {
   @waiting.count(other => other == price) + @running.count(call => call.price == price)
 }
 
+// The number of calls that have been opened, whether or not they've been answered.
+pub spec fn Study.opened(self) -> Int { @waiting.size + @running.size + @finished.size }
+
 pub fn Study.new(take model: Model) -> Study {
-  claim result.model == model
+  claim result.model == model and result.opened() == 0
   claim every price: Price { result.owed(price) == 0 }
 
   Study { model }
@@ -57,13 +60,17 @@ pub fn Study.open(edit self, price: Price) {
     @owed(other) == (old self).owed(other) + Int(succeeds and other == price)
   }
 
+  // Only a call after the 500th is refused.
+  claim succeeds == ((old self).opened() < 500)
+  claim @opened() == (old self).opened() + Int(succeeds)
+
   if @waiting.size + @running.size + @finished.size >= max_calls { fail TooManyCalls {} }
   @waiting.insert(@waiting.partition_point(other => other <= price), price)
 }
 
 // Gives each running search about `effort` blocks to look at, and returns those that finish.
 pub fn Study.run_round(edit self, effort: Int) -> List<Answer> {
-  claim @model == old @model
+  claim @model == old @model and @opened() == (old self).opened()
   claim every answer in result { answer.pit.is_right_for(@model) }
 
   // A call stops being owed only by being answered, and nothing is answered that wasn't owed.
@@ -73,6 +80,7 @@ pub fn Study.run_round(edit self, effort: Int) -> List<Answer> {
 
   while @running.size < max_running and not @waiting.is_empty() {
     invariant every price: Price { @owed(price) == (old self).owed(price) }
+    invariant @opened() == (old self).opened()
 
     @running.push(Call { price: @waiting.remove(@next_to_start()) })
   }
@@ -81,6 +89,7 @@ pub fn Study.run_round(edit self, effort: Int) -> List<Answer> {
 
   var answers = List<Answer>(), unfinished = List<Call>()
   for index, call in @running {
+    invariant unfinished.size + answers.size == index
     invariant every price: Price {
       @running[..index].count(each => each.price == price)
         == unfinished.count(each => each.price == price)
@@ -94,7 +103,7 @@ pub fn Study.run_round(edit self, effort: Int) -> List<Answer> {
   }
 
   @running = unfinished
-  for answer in answers { @finished.push(answer.pit) }
+  @finished.append(answers.map(answer => answer.pit))
   answers
 }
 

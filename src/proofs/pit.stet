@@ -104,3 +104,20 @@ proof fn settled_pit_is_best(
     scores.better_scores_higher(model, price, dug, other)
   }
 }
+
+// The deepest dug position in each column is one of the model's blocks.
+proof fn depths_are_nested(model: Model, inner: Outline, outer: Outline) {
+  require rules.has_shape_of(inner, model.grid), rules.has_shape_of(outer, model.grid)
+  require every block in model.blocks {
+    if rules.is_inside(inner, block.at) { rules.is_inside(outer, block.at) }
+  }
+
+  claim every y, row in inner.rows {
+    every x, depth in row { depth <= outer.rows[y][x] }
+  } by {
+    if depth > 0 {
+      floor = Position { x, y, bench: Int(depth) - 1 }
+      prove model.blocks[model.grid.index_of(floor)].at == floor
+    }
+  }
+}
