@@ -4,7 +4,7 @@ import ./bounds { Bounds }
 import ./cone
 import ./forest { Payment }
 import ./grid { Position }
-import ./model { Model, Money, Price }
+import ./model { Model, Money, Price, max_cost, max_metal, max_price, max_tonnes }
 import ./outline { Outline }
 import ./proofs/scores
 import ./rules
@@ -127,12 +127,19 @@ fn is_allowed(model: Model, outline: Outline, payment: Payment) -> Bool {
 }
 
 fn weigh(model: Model, price: Price, outline: Outline) -> Pit {
+  proved require rules.has_shape_of(outline, model.grid)
+  claim never panics  // So no total overflows.
   claim result.price == price and result.outline == outline
   claim result.tonnes == rules.tonnes_in(model, rules.dug_by(model, outline))
   claim result.value.units == rules.cents_in(model, price, rules.dug_by(model, outline))
 
   var tonnes = 0, value: Money = 0
-  for block in model.blocks {
+  for index, block in model.blocks {
+    invariant 0 <= tonnes <= index * max_tonnes
+    invariant -100 * max_cost * max_tonnes * index
+      <= value.units
+      <= 100 * max_price * max_metal * index
+
     if outline.holds(block.at) {
       tonnes += block.rock.tonnes
       value += block.rock.value(model.costs, price)

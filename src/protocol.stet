@@ -15,6 +15,7 @@ pub data BadLine { message: Text }
 
 // model WIDTH LENGTH BENCHES spread WIDTHS mining COST milling COST
 pub fn parse_header(line: Str) -> Header {
+  claim never panics
   claim if succeeds { wire.says_header(line, result) }
   claim every header: Header {
     if wire.says_header(line, header) { succeeds }
@@ -33,6 +34,7 @@ pub fn parse_header(line: Str) -> Header {
 
 // Returns none for the line that ends the upload.
 pub fn parse_block(line: Str) -> Block? {
+  claim never panics
   claim if succeeds and result is some(block) { wire.says_block(line, block) }
   claim (succeeds and result is none) == wire.says_end(line)
   claim every block: Block {
@@ -55,6 +57,7 @@ pub fn parse_block(line: Str) -> Block? {
 
 // price PRICE
 pub fn parse_call(line: Str) -> Price {
+  claim never panics
   claim if succeeds { wire.says_call(line, result) }
   claim every price: Price {
     if wire.says_call(line, price) { succeeds }
