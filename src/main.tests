@@ -1,4 +1,5 @@
 // These tests run the real main on a simulated network and clock.
+import decimal
 import tasks
 import server/scenarios { checkpoint, close, send_sigterm, wait, write_bytes }
 import ./client { Client, Heard }
@@ -155,6 +156,54 @@ test "half a line doesn't hold up the calls before it" with scenarios {
   with_server(() => {
     expect send("a", section + "price 30.01\nprice 3") == "ready 10\n" + large_pit(searched: 10)
     expect send("a", "0\n") == small_pit(searched: 6)
+  })
+}
+
+type Cents = Int where 1990 <= it <= 3010
+type SomePrices = List<Cents> where it.size <= 20
+type PieceSize = Int where 1 <= it <= 100
+
+// The section's best pit, worked out by hand, without the number of blocks that were searched.
+fn section_pit(cents: Cents) -> (Text, Text) {
+  (tonnes, value, depths) = match cents {
+    1990..=2000 => (0, 0, "0 0 0 0 0")
+    2001..=3000 => (400, 80 * cents - 160_000, "1 2 1 0 0")
+    else => (600, 120 * cents - 280_000, "1 2 2 1 0")
+  }
+
+  ("pit {decimal.text(cents, 2)} tonnes {tonnes} value {decimal.text(value, 2)}", depths)
+}
+
+test "however its calls are split, a client gets the right answer to each, once" (
+  prices: SomePrices,
+  piece_size: PieceSize,
+  has_crlf: Bool,
+) with scenarios {
+  with_server(() => {
+    ending = if has_crlf { "\r\n" } else { "\n" }
+    calls = prices.map(cents => "price {decimal.text(cents, 2)}{ending}").join("")
+    caller = Client("")
+    for piece in (section + calls).bytes.chunks(piece_size) {
+      caller.send(piece.utf8_lossy())
+      wait(1ms)
+    }
+
+    caller.stop_sending()
+    heard = caller.listen()
+    lines = heard.text.lines()
+    expect lines[0] == "ready 10" and heard.state == :closed
+    expect lines[1..].chunks(2)
+        .map(reply => (copy reply[0].cut_text(" searched").0, copy reply[1]))
+        .sorted()
+      == prices.map(cents => section_pit(cents)).sorted()
+  })
+}
+
+test "a line may have 256 bytes before its ending, and no more" with scenarios {
+  with_server(() => {
+    ending = each("\n", "\r\n")
+    expect send_only(section + "price 30".pad_end(256) + ending + "price 20".pad_end(257) + ending)
+      == "ready 10\n{small_pit(10)}error a line may have at most 256 bytes\n"
   })
 }
 
@@ -318,6 +367,20 @@ test "a client that stalls partway through a line still gets its open calls' ans
   })
 }
 
+test "a call that's made while others are open is answered, and one that's cut short isn't"
+    with scenarios {
+  with_server(() => {
+    caller = Client(many_calls)
+    wait(1s)
+    caller.send("price 2\nprice 3")
+    caller.stop_sending()
+    heard = caller.listen()
+    expect ["pit", "pit 1.00", "pit 2.00"].map(start => heard.text.count(start)) == [101, 100, 1]
+    expect heard.text.ends_with(" 0\nerror line 104: the input ended partway through a line\n")
+    expect heard.state == :closed
+  })
+}
+
 test "a client that reads none of its answers for a minute is reset" with scenarios {
   with_server(() => {
     (slow, stuck) = (Client(many_calls), Client(many_calls))
@@ -370,5 +433,27 @@ test "a shutdown partway through a line or an upload is reported" with scenarios
     expect caller.listen() == Heard { text: replies, state: :open }
     send_sigterm()
     expect caller.listen() == Heard { text: stopping_goodbye, state: :closed }
+  })
+}
+
+// The real server has room for as many clients as fit in memory, and a scene's memory has no limit.
+fn serve_one_client() -> u8 {
+  _ = listener.serve(
+    "127.0.0.1",
+    scenarios.port,
+    listener.Options { ..talk.options, max_connections: 1 },
+    _ => {},
+    connection => talk.handle_connection(edit connection),
+    talk.send_goodbye,
+  )
+  0
+}
+
+test "a full server turns a new client away, and keeps the one that it has" with scenarios {
+  scenarios.run(serve_one_client, settings: ["--listen", "127.0.0.1:8090"], () => {
+    expect send("a", section) == "ready 10\n"
+    wait(1m)
+    expect Client(section).listen() == Heard { text: "error the server is full\n", state: :closed }
+    expect send("a", "price 30\n") == small_pit(searched: 10)
   })
 }

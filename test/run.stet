@@ -20,7 +20,11 @@ fn main() {
     else panic("the server didn't start")
   if Exec.stream(server, :output)?.next() is none { panic("the server didn't start") }
 
-  _ = tasks.all(() => check_deposit(port), () => check_largest_numbers(port))
+  _ = tasks.all(
+    () => check_deposit(port),
+    () => check_largest_numbers(port),
+    () => check_cut_short(port),
+  )
 
   if exec.stop(server, :term, 10s) is not :exited(0) { panic("the server didn't stop cleanly") }
 }
@@ -79,16 +83,33 @@ fn check_largest_numbers(port: net.Port) {
   if not pits.all(pit => pit.tonnes == 250_000_000_000) { panic("the largest tonnage is wrong") }
 }
 
+// A real socket has lost a half-closed client's last reply where a simulated one didn't.
+fn check_cut_short(port: net.Port) {
+  blocks = "model 1 1 1 spread 1 mining 0 milling 0\nblock 0 0 0 1 1\n"
+  if exchange(port, blocks) != "error line 3: the input ended partway through the upload\n" {
+    panic("an unfinished upload wasn't reported")
+  }
+
+  expected = "ready 1\npit 1.00 tonnes 1 value 1.00 searched 1\n1\n"
+    + "error line 5: the input ended partway through a line\n"
+  if exchange(port, blocks + "end\nprice 1\nprice 2") != expected {
+    panic("an unfinished call wasn't reported")
+  }
+}
+
 // Sends everything, closes the sending side, and reads until the server closes its own.
-fn ask(port: net.Port, upload: Str, row_count: Size, prices: [Money]) -> List<Pit> {
+fn exchange(port: net.Port, request: Str) -> Text {
   client = net.connect("127.0.0.1", port)
-  client.add(upload.bytes)
-  client.add(prices.map(price => "price {price}\n").join("").bytes)
+  client.add(request.bytes)
   Net.shutdown(client)
 
   var received = List<u8>()
   while client.next() is some(piece) { received.extend(piece) }
-  text = received.utf8_lossy()
+  received.utf8_lossy()
+}
+
+fn ask(port: net.Port, upload: Str, row_count: Size, prices: [Money]) -> List<Pit> {
+  text = exchange(port, upload + prices.map(price => "price {price}\n").join(""))
   lines = text.lines()
   if lines[0] != "ready 250000" { panic("the model was refused") }
   lines[1..].chunks(1 + row_count).map(reply => parse_pit(reply))
