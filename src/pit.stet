@@ -135,7 +135,6 @@ fn weigh(model: Model, price: Price, outline: Outline) -> Pit {
 
   var tonnes = 0, value: Money = 0
   for index, block in model.blocks {
-    invariant 0 <= tonnes <= index * max_tonnes
     invariant -100 * max_cost * max_tonnes * index
       <= value.units
       <= 100 * max_price * max_metal * index

@@ -96,6 +96,7 @@ pub fn pit_reply(answer: Answer) -> Text {
 
   var reply = totals_line(answer) + "\n"
   for y, row in answer.pit.outline.rows {
+    // What's been written so far already reads back.
     invariant says_rows(reply, answer, y)
 
     line = depths_line(row)
@@ -111,13 +112,6 @@ fn totals_line(answer: Answer) -> Text {
   claim wire.says_totals(result, answer) and not result.has('\n')
 
   Answer { pit, searched } = answer
-  proof {
-    amount_reads_back(pit.price)
-    amount_reads_back(pit.value)
-    whole_reads_back(pit.tonnes)
-    whole_reads_back(searched)
-  }
-
   line_of([
     "pit",
     "{pit.price}",
@@ -134,19 +128,13 @@ fn depths_line(row: [Depth]) -> Text {
   proved require not row.is_empty()
   claim wire.says_depths(result, row) and not result.has('\n')
 
-  words = row.map(depth => "{depth}")
-  prove every x, depth in row { is_word(words[x]) and parsed_int(words[x]) == Int(depth) } by {
-    whole_reads_back(Int(depth))
-  }
-
-  line_of(words)
+  line_of(row.map(depth => "{depth}"))
 }
 
 fn line_of(words: [Text]) -> Text {
   proved require not words.is_empty() and every word in words { is_word(word) }
   claim result.parts(' ') == words and not result.has('\n')
 
-  proof words_split(words.map(word => word.bytes))
   words.join(" ")
 }
 

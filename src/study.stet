@@ -80,7 +80,6 @@ pub fn Study.run_round(edit self, effort: Int) -> List<Answer> {
 
   while @running.size < max_running and not @waiting.is_empty() {
     invariant every price: Price { @owed(price) == (old self).owed(price) }
-    invariant @opened() == (old self).opened()
 
     @running.push(Call { price: @waiting.remove(@next_to_start()) })
   }

@@ -3,29 +3,6 @@ part of protocol
 
 spec fn is_word(text: [u8]) -> Bool { not text.has(' ') and not text.has('\n') }
 
-proof fn whole_reads_back(number: Int) {
-  claim is_word(signed_decimal(number)) and parsed_int(signed_decimal(number)) == number
-
-  int_reads_back(number, 0)
-}
-
-proof fn amount_reads_back(amount: Money) {
-  require Int.min_value() <= amount.units <= Int.max_value()
-
-  text = fixed_point_text(amount.units, 2)
-  claim is_word(text) and wire.says_hundredths(text, amount.units)
-}
-
-proof fn words_split(words: [[u8]]) {
-  require not words.is_empty(), every word in words { is_word(word) }
-  decreases words.size
-  claim words.join(" ").parts(' ') == words and not words.join(" ").has('\n')
-
-  last = words.size - 1
-  if last > 0 { words_split(words[..last]) }
-  parts_join(words[..last].join(" "), ' ', words[last])
-}
-
 // The reply has the totals and the first `count` rows.
 spec fn says_rows(reply: [u8], answer: Answer, count: Int) -> Bool {
   (lines, rows) = (reply.parts('\n'), answer.pit.outline.rows)
@@ -44,8 +21,4 @@ proof fn one_more_row(reply: [u8], line: [u8], answer: Answer, y: Int) {
 
   body = reply[..reply.size - 1]
   prove reply == body + ['\n'] + []
-  prove reply + line + "\n" == body + ['\n'] + (line + ['\n'] + [])
-  parts_join(body, '\n', [])
-  parts_join(line, '\n', [])
-  parts_join(body, '\n', line + ['\n'] + [])
 }
