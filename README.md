@@ -61,7 +61,8 @@ Ten idle minutes, a full server or a shutdown gets `error WHY`.
   blocks between the nearest finished pits (src/bounds.stet), and keeps the flow among those.
 - src/pit.stet checks each search's pit against its flow before it's sent or narrows anything.
 - src/talk.stet handles a connection, and src/protocol.stet reads and writes its lines.
-- src/rules.stet states the rules for the proofs, whose lemmas are in src/proofs/.
+- src/rules.stet states the rules for the proofs, and src/wire.stet what the protocol's text means.
+  Most lemmas are in src/proofs/.
 
 On four cores, 40 prices for an ore body in 249,600 blocks took 1.8 s, against 24 s with each on a
 connection of its own. The slowest case tried, 500 prices on scattered ore at the widest spread,
@@ -77,13 +78,36 @@ passes the check, however it was narrowed, is proved to keep these rules:
 
 If a pit failed the check, its connection would be dropped and the fault logged.
 
-**Proved.** A pit's value and tonnage are the exact sums over the blocks inside its outline. A call
-stays open until it's given one answer, at its own price and from its own model.
+**Proved.**
+- A model that's accepted is the one that the uploaded bytes describe, however they were split. It
+  has the header's size, spread and costs, and each block as it was sent, with air elsewhere.
+- A line is read as the numbers that it spells. The parsers accept every valid line and no other, and
+  never panic. A valid block is refused only if it's outside the model or was given before, and a
+  valid call only if it comes after the 500th.
+- A pit's value and tonnage are the exact sums over the blocks inside its outline, and can't overflow.
+- Splitting a reply at its newlines and spaces gives back its pit's price, tonnage, value and depths.
+- Every pit that a connection sends has passed the check, for the model that this connection read.
+- Each price that's parsed opens one call, which stays open until a round gives it one answer, at its
+  own price. Each of a round's answers is sent once. Unless a round fails or is stopped, as when the
+  client has gone or a shutdown's time is up, a connection doesn't end with a call still open.
+
+**Where the proofs stop.** They begin at the bytes that the listener library has read from a new
+connection, and end at the bytes that it's given to send. They rely on the claims of Stet's libraries
+about lines and numbers. "Valid" means within the limits that the code's own types set. They don't
+say that an answer ever comes, or how soon.
 
 **Only tested.**
 - That searches finish and pass the check. They're compared with trying every set of blocks, and with
   the graph library's maximum flow.
 - That finished pits really do shrink the other searches.
-- Reading the upload into a model, writing the answers out, and all else about connections.
-- That the largest numbers don't overflow, which is also checked at run time. test/run.stet sends
-  them, and the largest models, through the built server.
+- That the limits on numbers and lines are as documented, and that a whole valid upload is accepted.
+- That each line after the upload reaches the parser once, however the calls were split.
+- Error messages and their line numbers, including those for input that's cut short at any byte.
+- The time limits: ten idle minutes, which don't run while a client waits for an answer, 30 s partway
+  through a line or an upload, and a minute without reading. These use a simulated clock.
+- A full server, and a shutdown with calls or an upload open. test/shutdown.stet also stops the built
+  server in the middle of its searches.
+- That the largest numbers don't overflow in a search or in its flow's check, which is also checked at
+  run time. test/run.stet sends them, and the largest models, through the built server.
+
+Speed and memory were only measured by hand.
