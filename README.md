@@ -86,10 +86,10 @@ If a pit failed the check, its connection would be dropped and the fault logged.
   valid call only if it comes after the 500th.
 - A pit's value and tonnage are the exact sums over the blocks inside its outline, and can't overflow.
 - Splitting a reply at its newlines and spaces gives back its pit's price, tonnage, value and depths.
-- Every pit that a connection sends has passed the check, for the model that this connection read.
-- Each price that's parsed opens one call, which stays open until a round gives it one answer, at its
-  own price. Each of a round's answers is sent once. Unless a round fails or is stopped, as when the
-  client has gone or a shutdown's time is up, a connection doesn't end with a call still open.
+- Every pit that a connection sends keeps all these rules, for the model that this connection read.
+- Each price that's accepted opens one call, which stays open until a round gives it one answer, at
+  its own price. Each answer is sent once, and the connection doesn't end with a call still open,
+  unless it's broken off by a lost client, the end of a shutdown, a resource limit or a panic.
 
 **Where the proofs stop.** They begin at the bytes that the listener library has read from a new
 connection, and end at the bytes that it's given to send. They rely on the claims of Stet's libraries

@@ -51,6 +51,12 @@ pub fn Study.has_open_calls(self) -> Bool {
     every price: Price { @owed(price) == 0 }
   }
 
+  claim if result {
+    any price: Price { @owed(price) > 0 }
+  }
+
+  prove if not @waiting.is_empty() { @owed(@waiting[0]) > 0 }
+  prove if not @running.is_empty() { @owed(@running[0].price) > 0 }
   not @waiting.is_empty() or not @running.is_empty()
 }
 

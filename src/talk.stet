@@ -85,6 +85,11 @@ pub fn handle_connection(edit connection: Connection) {
     Connection.flush,
   ]
 
+  // Calls are opened and answered only where their claims count them.
+  claim never uses Study.open except [open_calls]
+  claim never uses Study.run_round except [answer_round]
+  claim never uses protocol.pit_reply except [answer_round]
+
   var input = Input {}
   connection.mark_idle()
 
