@@ -13,19 +13,31 @@ data Pit { price: Money, tonnes: Int, value: Money, searched: Int, depths: List<
 const block_tonnes = 1000
 
 fn main() {
+  with_server(memory: "2G", port => {
+    _ = tasks.all(
+      () => check_deposit(port),
+      () => check_largest_numbers(port),
+      () => check_cut_short(port),
+    )
+  })
+
+  with_server(memory: "320M", port => check_rising_grade(port))
+}
+
+fn with_server<E>(memory: Setting, check: fn(net.Port) fails E) {
   program = Env.get("PROGRAM") else panic("PROGRAM isn't set")
   port = settings.port("PORT") else panic("PORT isn't set")
   command = exec.any_program(program, ["--listen", "127.0.0.1:{port}"])
-  :started(server) = exec.start(command, exec.Start { output: :pipe, error: :inherit })
-    else panic("the server didn't start")
+  start = exec.Start {
+    output: :pipe,
+    error: :inherit,
+    settings: [exec.EnvVar { name: "STET_MEMORY", value: memory }],
+  }
+
+  :started(server) = exec.start(command, start) else panic("the server didn't start")
   if Exec.stream(server, :output)?.next() is none { panic("the server didn't start") }
 
-  _ = tasks.all(
-    () => check_deposit(port),
-    () => check_largest_numbers(port),
-    () => check_cut_short(port),
-  )
-
+  check(port)
   if exec.stop(server, :term, 10s) is not :exited(0) { panic("the server didn't stop cleanly") }
 }
 
@@ -81,6 +93,21 @@ fn check_largest_numbers(port: net.Port) {
   if pits.map(pit => pit.price) != prices { panic("each price wasn't answered once") }
   if pits[0].value != 24_999_997_500_000_000 { panic("the largest value is wrong") }
   if not pits.all(pit => pit.tonnes == 250_000_000_000) { panic("the largest tonnage is wrong") }
+}
+
+// Ore at one end pays for waste at the other, so the searches reach high labels. They still have to
+// fit in a server that has memory for just one client.
+fn check_rising_grade(port: net.Port) {
+  var upload = "model 250 10 100 spread 0.5 mining 1 milling 0\n"
+  for index in 0..250_000 {
+    x = index % 250
+    upload.add("block {x} {index / 250 % 10} {index / 2500} {block_tonnes} {2000 * x / 249}\n")
+  }
+
+  upload.add("end\n")
+  prices: List<Money> = [0.99, 1, 1.01, 1.02]
+  pits = ask(port, upload, 10, prices)
+  if pits.map(pit => pit.price).sorted() != prices { panic("each price wasn't answered once") }
 }
 
 // A real socket has lost a half-closed client's last reply where a simulated one didn't.
