@@ -1,5 +1,7 @@
+import sim
 import ./cone { Spread }
 import ./grid { Grid }
+import ./model { Block, Costs, Header, Rock, Upload }
 import ./pit { Pit }
 import ./reference { SmallPrice, SmallSide, TinySide, random_model }
 
@@ -77,4 +79,42 @@ test "narrowing a search at any point leaves just the blocks between two pits, a
   }
 
   expect finish(search, model, Bounds(model, price, finished), 100) == found_alone(model, price)
+}
+
+type Width = Int where 1 <= it <= 250
+type Benches = Int where 1 <= it <= 20
+type Grade = Int where 0 <= it <= 200
+
+// A cross-section whose grade changes evenly from one of `grades` to the next. At a price of 1, a
+// grade of 100 breaks even.
+fn graded_section(grid: Grid, spread: Spread, grades: [Grade; 3]) -> Model {
+  var upload = Upload(Header { grid, spread, costs: Costs { mining: 1, milling: 0 } })
+  for index in 0..grid.block_count() {
+    at = grid.position_of(index)
+    (half, past) = (2 * at.x / grid.width, 2 * at.x % grid.width)
+    metal = grades[half] + (grades[half + 1] - grades[half]) * past / grid.width
+    upload.add(Block { at, rock: Rock { tonnes: 100, metal } })
+  }
+
+  upload.finish()
+}
+
+// The server decides how many clients fit from the size of the largest model.
+test "a search's memory depends on the number of blocks, wherever the ore is" (
+  width: Width,
+  benches: Benches,
+  spread: Spread,
+  grades: [Grade; 3],
+  seed: u32,
+) {
+  grid = Grid { width, length: 1, benches }
+  for model in [graded_section(grid, spread, grades), random_model(grid, spread, seed)] {
+    bounds = Bounds(model, 1, [])
+    bytes = sim.bytes_allocated(() => {
+      var search = Search(model, 1, bounds)
+      while not search.advance(model, 1_000_000) {}
+    })
+
+    expect bytes <= 80 * grid.block_count() + 2000
+  }
 }
