@@ -7,6 +7,7 @@ import ./bounds { Bounds }
 import ./forest { Forest, NodeId, no_node }
 import ./model { Model, Price }
 import ./pit { Proposal }
+import ./root_queues { RootQueues }
 
 // A lower limit on the number of arcs from a block to a deficit. Labels never fall from a root
 // toward its leaves, and a root with a deficit has the label 0.
@@ -20,8 +21,8 @@ pub type Search {
   forest: Forest,
   labels: List<Label>,
   label_counts: List<Int> = [],
-  roots_by_label: List<Deque<NodeId>> = [],  // the roots that have a surplus
-  lowest: Label = 0,  // No root with a surplus has a lower label.
+  roots: RootQueues,      // the roots that have a surplus
+  lowest: Label = 0,      // No root with a surplus has a lower label.
   next_steps: List<u16>,  // for each block, the first basic step that's untried at its label
   effort_left: Int = 0,
 }
@@ -33,6 +34,7 @@ pub fn Search.new(model: Model, price: Price, bounds: Bounds) -> Search {
     undecided: List<NodeId>(),
     forest: Forest(size),
     labels: List<Label>.filled(size, decided),
+    roots: RootQueues(size),
     next_steps: List<u16>.filled(size, 0),
   }
 
@@ -66,12 +68,11 @@ fn Search.restart_labels(edit self, model: Model) {
     @next_steps[node] = 0
   }
 
-  var roots = Deque<NodeId>()
+  @roots.clear()
   for node in @undecided {
-    if @forest.has_surplus(node) { roots.push_back(node) }
+    if @forest.has_surplus(node) { @roots.push(0, node) }
   }
 
-  @roots_by_label = [roots]
   @label_counts = [@undecided.size]
   @lowest = 0
 }
@@ -105,17 +106,17 @@ pub fn Search.proposal(self, model: Model, bounds: Bounds) -> Proposal {
 }
 
 fn Search.enqueue(edit self, root: NodeId) {
-  @roots_by_label[@labels[root]].push_back(root)
+  @roots.push(@labels[root], root)
   @lowest = min(@lowest, @labels[root])
 }
 
 // Returns none if no surplus can reach a deficit, because there are none or a label between them
 // is unused. The pit is then the blocks whose labels are `lowest` or more.
 fn Search.take_lowest_root(edit self) -> NodeId? {
-  while @lowest < @roots_by_label.size and @roots_by_label[@lowest].is_empty() { @lowest += 1 }
-  if @lowest == @roots_by_label.size { return none }
+  while @lowest < @label_counts.size and @roots.is_empty_at(@lowest) { @lowest += 1 }
+  if @lowest == @label_counts.size { return none }
   if @lowest > 0 and @label_counts[@lowest - 1] == 0 { return none }
-  @roots_by_label[@lowest].pop_front()
+  @roots.pop(@lowest)
 }
 
 // Walks the nodes that share the root's label, and returns one of them with a block that it needs
@@ -169,11 +170,7 @@ fn Search.first_with_label(edit self, sibling: NodeId, label: Label) -> NodeId {
 
 fn Search.relabel(edit self, node: NodeId) {
   label = @labels[node] + 1
-  if label == @label_counts.size {
-    @label_counts.push(0)
-    @roots_by_label.push(Deque())
-  }
-
+  if label == @label_counts.size { @label_counts.push(0) }
   @label_counts[label - 1] -= 1
   @label_counts[label] += 1
   @labels[node] = label
