@@ -21,7 +21,12 @@ fn main() {
     )
   })
 
-  with_server(memory: "320M", port => check_rising_grade(port))
+  // This one has memory for just one client.
+  with_server(memory: "320M", port => {
+    check_rising_grade(port)
+    check_lost_client(port, stops_sending: false)
+    check_lost_client(port, stops_sending: true)
+  })
 }
 
 fn with_server<E>(memory: Setting, check: fn(net.Port) fails E) {
@@ -95,19 +100,48 @@ fn check_largest_numbers(port: net.Port) {
   if not pits.all(pit => pit.tonnes == 250_000_000_000) { panic("the largest tonnage is wrong") }
 }
 
-// Ore at one end pays for waste at the other, so the searches reach high labels. They still have to
-// fit in a server that has memory for just one client.
-fn check_rising_grade(port: net.Port) {
-  var upload = "model 250 10 100 spread 0.5 mining 1 milling 0\n"
-  for index in 0..250_000 {
-    x = index % 250
-    upload.add("block {x} {index / 250 % 10} {index / 2500} {block_tonnes} {2000 * x / 249}\n")
+// Ore at one end pays for waste at the other, so searches are slow and reach high labels.
+fn rising_grade(width: Int, length: Int, benches: Int, spread: Str) -> Text {
+  var upload = "model {width} {length} {benches} spread {spread} mining 1 milling 0\n"
+  for index in 0..width * length * benches {
+    (x, row) = (index % width, index / width)
+    metal = 2000 * x / (width - 1)
+    upload.add("block {x} {row % length} {row / length} {block_tonnes} {metal}\n")
   }
 
-  upload.add("end\n")
+  upload + "end\n"
+}
+
+fn check_rising_grade(port: net.Port) {
   prices: List<Money> = [0.99, 1, 1.01, 1.02]
-  pits = ask(port, upload, 10, prices)
+  pits = ask(port, rising_grade(250, 10, 100, spread: "0.5"), 10, prices)
   if pits.map(pit => pit.price).sorted() != prices { panic("each price wasn't answered once") }
+}
+
+// A client is lost early in a search of about a minute, and its place has to go to the next.
+fn check_lost_client(port: net.Port, stops_sending: Bool) {
+  client = net.connect("127.0.0.1", port)
+  client.add((rising_grade(31, 32, 250, spread: "0.7") + "price 1\n").bytes)
+  if client.next()?.starts_with("ready") != true { panic("the model was refused") }
+  if stops_sending { Net.shutdown(client) }
+  _ = tasks.sleep(500ms)
+  if has_room(port) { panic("the server has room for a second client") }
+
+  Net.reset_on_close(client)
+  Net.close(client)
+  deadline = Clock.monotonic() + 10s
+  while not has_room(port) {
+    if Clock.monotonic() > deadline { panic("a lost client's search went on") }
+    _ = tasks.sleep(100ms)
+  }
+}
+
+fn has_room(port: net.Port) -> Bool {
+  match exchange(port, "model 1 1 1 spread 1 mining 0 milling 0\nend\n") {
+    "ready 1\n" => true
+    "error the server is full\n" => false
+    else => panic("a model was neither accepted nor turned away")
+  }
 }
 
 // A real socket has lost a half-closed client's last reply where a simulated one didn't.
