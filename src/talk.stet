@@ -182,6 +182,9 @@ fn answer_round(edit connection: Connection, edit study: Study) {
     last Study.run_round returned answers and Connection.send.calls.size == answers.size
   }
 
+  // No round starts for a client that's known to be lost.
+  claim before Study.run_round(_, _) { last Net.peek returned state and state != :broken }
+
   connection.flush()
   if tasks.is_canceled() { fail listener.EndReason.aborted }
   for answer in study.run_round(round_effort) { connection.send(protocol.pit_reply(answer)) }
