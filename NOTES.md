@@ -23,6 +23,8 @@ SPEC.md is a short brief. These are the choices in it that change the answers.
 
 ## Other rules
 - A client may close its sending side after its last call, and still gets every answer.
+- A client's searches stop once its connection is reset. An ordinary close looks like closing just the
+  sending side, so they then go on until the next answer or TCP keepalive shows that it's gone.
 - A client that closes without having sent anything gets no reply.
 - A price that's asked twice is answered twice, and counts twice toward the connection's calls.
 - A line may end in LF or CR LF, and has at most 256 bytes. A blank line is a bad line.

@@ -83,6 +83,7 @@ pub fn handle_connection(edit connection: Connection) {
     Connection.read_line_or,
     Connection.send,
     Connection.flush,
+    Net.peek,
   ]
 
   // Calls are opened and answered only where their claims count them.
@@ -186,7 +187,10 @@ fn answer_round(edit connection: Connection, edit study: Study) {
   claim before Study.run_round(_, _) { last Net.peek returned state and state != :broken }
 
   connection.flush()
-  if tasks.is_canceled() { fail listener.EndReason.aborted }
+  if tasks.is_canceled() or Net.peek(connection.socket) is :broken {
+    fail listener.EndReason.aborted
+  }
+
   for answer in study.run_round(round_effort) { connection.send(protocol.pit_reply(answer)) }
 }
 
