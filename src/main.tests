@@ -75,7 +75,7 @@ test "a bad upload is refused with its line, and the connection is closed" with 
       ),
       (header + "block 0 0 2 1 1\n", "line 2: the block is outside the model"),
       (header + "block 0 0 0 1 1\nblock 0 0 0 1 1\n", "line 3: the block was given before"),
-      (header + "x".repeat(257) + "\n", "a line may have at most 256 bytes"),
+      (header + "x".repeat(257) + "\n", "line 2: a line may have at most 256 bytes"),
     ] {
       reply = write_bytes("client-{i}", lines, 1s)
       expect reply.bytes().utf8_lossy() == "error {error}\n"
@@ -203,7 +203,7 @@ test "a line may have 256 bytes before its ending, and no more" with scenarios {
   with_server(() => {
     ending = each("\n", "\r\n")
     expect send_only(section + "price 30".pad_end(256) + ending + "price 20".pad_end(257) + ending)
-      == "ready 10\n{small_pit(10)}error a line may have at most 256 bytes\n"
+      == "ready 10\n{small_pit(10)}error line 10: a line may have at most 256 bytes\n"
   })
 }
 
