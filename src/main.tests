@@ -207,6 +207,28 @@ test "a line may have 256 bytes before its ending, and no more" with scenarios {
   })
 }
 
+type GoodLines = Int where 0 <= it <= 10
+type Padding = Int where 0 <= it <= 1000
+
+test "any bad line is reported with its number, after the replies to the lines before it" (
+  good_lines: GoodLines,
+  junk: Text,
+  padding: Padding,
+  has_newline: Bool,
+) with scenarios {
+  with_server(() => {
+    lines = (section + "price 30\nprice 30\n").lines()
+    var sent = lines[..good_lines].map(line => "{line}\n").join("")
+    sent.add("?" + junk.replace("\n", " ") + " ".repeat(padding))
+    if has_newline { sent.add("\nprice 20\n") }
+
+    replies = if good_lines < 8 { "" } else { "ready 10\n" + small_pit(10).repeat(good_lines - 8) }
+    heard = send_only(sent)
+    expect heard.starts_with("{replies}error line {good_lines + 1}: ")
+    expect heard.ends_with("\n") and heard.count("\n") == replies.count("\n") + 1
+  })
+}
+
 test "the call after the last that's allowed is refused, and all the others answered"
     with scenarios {
   with_server(() => {
