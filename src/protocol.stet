@@ -79,6 +79,10 @@ pub fn too_many_calls() -> BadLine {
   BadLine { message: "a connection may open at most {study.max_calls} calls" }
 }
 
+pub fn long_line() -> BadLine {
+  BadLine { message: "a line may have at most {max_line_size} bytes" }
+}
+
 pub fn unfinished_line() -> BadLine {
   BadLine { message: "the input ended partway through a line" }
 }

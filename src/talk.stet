@@ -37,15 +37,15 @@ fn Input.next(edit self, edit connection: Connection) -> Text {
   }
 
   spec before = connection.consumed
-  line = connection.read_line(max_line_size) catch :closed { @end(connection) }
+  line = connection.read_line(max_line_size) catch reason { @end(connection, reason) }
   proof one_more_line(before, line, connection.had_crlf)
   @line_number += 1
   line.utf8_lossy()
 }
 
 fn Input.next_if_arrived(edit self, edit connection: Connection) -> Text? {
-  arrived = connection.read_line_or(max_line_size, never_woken, () => true) catch :closed {
-    @end(connection)
+  arrived = connection.read_line_or(max_line_size, never_woken, () => true) catch reason {
+    @end(connection, reason)
   }
 
   line = try arrived
@@ -54,10 +54,13 @@ fn Input.next_if_arrived(edit self, edit connection: Connection) -> Text? {
 }
 
 // Part of a line is never acted on, since `price 2` may be the start of `price 25`.
-fn Input.end(edit self, connection: Connection) -> never {
+fn Input.end(edit self, connection: Connection, reason: listener.EndReason) -> never {
   @line_number += 1
-  if connection.buffered_size() > 0 { fail protocol.unfinished_line() }
-  fail listener.EndReason.closed
+  match reason {
+    :too_long => fail protocol.long_line()
+    :closed if connection.buffered_size() > 0 => fail protocol.unfinished_line()
+    else => fail reason
+  }
 }
 
 spec fn is_right_answer(reply: [u8], model: Model) -> Bool {
@@ -200,7 +203,7 @@ pub fn send_goodbye(socket: net.Conn, reason: listener.EndReason) {
     :full => "error the server is full\n"
     :draining => "error the server is stopping\n"
     :idle => "error the connection was idle for too long\n"
-    :too_long => "error a line may have at most {max_line_size} bytes\n"
+    :too_long => panic("a long line is reported as a BadLine")
     :stopped(_) | :closed | :aborted => return
   }
 
