@@ -13,7 +13,8 @@ pub const max_calls = 500
 // Each search takes memory for every block, and one that starts later starts narrower.
 const max_running = 4
 
-pub type Study {
+// It's unique because going back to a copy would lose calls, or answer them again.
+pub unique type Study {
   pub readonly model: Model,
   waiting: List<Price> = [],  // in rising order
   running: List<Call> = [],

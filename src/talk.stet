@@ -89,6 +89,10 @@ pub fn handle_connection(edit connection: Connection) {
     Net.peek,
   ]
 
+  // It goes on to that model's calls, and keeps them all in one study.
+  claim after receive_model(_, _) returned _ { Connection.send failed _ or answer_calls called }
+  claim Study.new.calls.size <= 1
+
   // Calls are opened and answered only where their claims count them.
   claim never uses Study.open except [open_calls]
   claim never uses Study.run_round except [answer_round]
@@ -132,8 +136,9 @@ fn receive_model(edit connection: Connection, edit input: Input) -> Model {
 // Takes calls until the input ends. However it ends, the calls that are open are answered first, so
 // a client may close its sending side after its last call.
 fn answer_calls(edit connection: Connection, edit input: Input, edit study: Study) {
-  // A round only fails if the connection is lost or a shutdown's time runs out.
+  // Unless it's broken off, it leaves no call open and no answer held back.
   claim answer_round failed _ or every price: Price { study.owed(price) == 0 }
+  claim after answer_round(_, _) returned _ { Connection.flush called }
 
   loop {
     open_calls(edit connection, edit input, edit study) catch end {
@@ -186,15 +191,25 @@ fn answer_round(edit connection: Connection, edit study: Study) {
     last Study.run_round returned answers and Connection.send.calls.size == answers.size
   }
 
-  // No round starts for a client that's known to be lost.
+  // No round starts for a client that's known to be lost, or once a shutdown's time has run out.
   claim before Study.run_round(_, _) { last Net.peek returned state and state != :broken }
+  claim before Study.run_round(_, _) { last is_broken_off returned false }
 
-  connection.flush()
-  if tasks.is_canceled() or Net.peek(connection.socket) is :broken {
-    fail listener.EndReason.aborted
+  // It gives up for no other reason.
+  claim if fails {
+    Connection.flush failed _ or Connection.send failed _ or is_broken_off returned true
   }
 
+  // Earlier replies don't wait for the round.
+  claim before Study.run_round(_, _) { Connection.flush returned _ }
+
+  connection.flush()
+  if is_broken_off(connection) { fail listener.EndReason.aborted }
   for answer in study.run_round(round_effort) { connection.send(protocol.pit_reply(answer)) }
+}
+
+fn is_broken_off(connection: Connection) -> Bool {
+  tasks.is_canceled() or Net.peek(connection.socket) is :broken
 }
 
 // The listener calls this whenever a connection ends, unless handle_connection returned normally.
