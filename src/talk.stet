@@ -93,7 +93,10 @@ pub fn handle_connection(edit connection: Connection) {
   claim after receive_model(_, _) returned _ { Connection.send failed _ or answer_calls called }
   claim Study.new.calls.size <= 1
 
-  // Calls are opened and answered only where their claims count them.
+  // Calls are read, opened and answered only where their claims count them.
+  claim never uses Connection.read_line except [receive_model, next_call]
+  claim never uses Connection.read_line_or except [next_call]
+  claim never uses next_call except [open_calls]
   claim never uses Study.open except [open_calls]
   claim never uses Study.run_round except [answer_round]
   claim never uses protocol.pit_reply except [answer_round]
@@ -164,17 +167,43 @@ fn open_calls(edit connection: Connection, edit input: Input, edit study: Study)
       and Study.open.calls.size + 1 == protocol.parse_call.calls.size
   }
 
-  loop {
-    line = if study.has_open_calls() {
-      connection.idle_timeout = forever  // A client that's waiting for an answer isn't idle.
-      input.next_if_arrived(edit connection) else return
-    } else {
-      connection.idle_timeout = idle_timeout
-      connection.mark_idle()
-      input.next(edit connection)
-    }
+  // Each line that's read goes to the parser once, as it is.
+  claim before next_call(_, _, _) { next_call.calls.size == protocol.parse_call.calls.size }
+  claim before protocol.parse_call(line) {
+    last next_call returned some(sent)
+      and sent == line
+      and protocol.parse_call.calls.size + 1 == next_call.calls.size
+  }
 
+  // It stops for just these reasons.
+  claim if succeeds { last next_call returned none }
+  claim if fails {
+    next_call failed _ or protocol.parse_call failed _ or Study.open failed _
+  }
+
+  while next_call(edit connection, edit input, study.has_open_calls()) is some(line) {
     study.open(protocol.parse_call(line)) catch TooManyCalls(_) { fail protocol.too_many_calls() }
+  }
+}
+
+fn next_call(edit connection: Connection, edit input: Input, has_open_calls: Bool) -> Text? {
+  // It returns the line that the listener gave it, if there was one.
+  claim Input.next.calls.size + Input.next_if_arrived.calls.size == 1
+  claim Connection.read_line.calls.size <= 1
+  claim Connection.read_line_or.calls.size <= 1
+  claim if Connection.read_line failed _ or Connection.read_line_or failed _ { fails }
+  claim every Connection.read_line(_, _) returned line { succeeds and result == line.utf8_lossy() }
+  claim every Connection.read_line_or(_, _, _, _) returned arrived {
+    succeeds and result == arrived.map(line => line.utf8_lossy())
+  }
+
+  if has_open_calls {
+    connection.idle_timeout = forever  // A client that's waiting for an answer isn't idle.
+    input.next_if_arrived(edit connection)
+  } else {
+    connection.idle_timeout = idle_timeout
+    connection.mark_idle()
+    input.next(edit connection)
   }
 }
 
