@@ -56,7 +56,8 @@ connection. So does input that's cut short, by ending partway through a line or 
 Ten idle minutes, a full server or a shutdown gets `error WHY`.
 
 ## How it works
-- src/search.stet and src/forest.stet find a maximum flow by Hochbaum's pseudoflow algorithm.
+- src/search.stet, src/forest.stet and src/root_queues.stet find a maximum flow by Hochbaum's
+  pseudoflow algorithm.
 - src/study.stet runs four searches at a time, in rounds. Between rounds it narrows each to the
   blocks between the nearest finished pits (src/bounds.stet), and keeps the flow among those.
 - src/pit.stet checks each search's pit against its flow before it's sent or narrows anything.
@@ -65,8 +66,9 @@ Ten idle minutes, a full server or a shutdown gets `error WHY`.
   Most lemmas are in src/proofs/.
 
 On four cores, 40 prices for an ore body in 249,600 blocks took 1.8 s, against 24 s with each on a
-connection of its own. The slowest case tried, 500 prices on scattered ore at the widest spread,
-took 35 s and 170 MB.
+connection of its own. 500 prices on scattered ore at the widest spread took 35 s. The slowest case
+tried took over a minute for one price: 31 × 32 × 250 blocks at a spread of 0.7, with a grade that
+rises evenly from side to side. The most memory that a connection took was about 175 MB.
 
 ## What's proved, and what's tested
 **Checked on every call, by a check that's proved.** The search itself isn't proved. But any pit that
@@ -87,21 +89,27 @@ If a pit failed the check, its connection would be dropped and the fault logged.
 - A pit's value and tonnage are the exact sums over the blocks inside its outline, and can't overflow.
 - Splitting a reply at its newlines and spaces gives back its pit's price, tonnage, value and depths.
 - Every pit that a connection sends keeps all these rules, for the model that this connection read.
+- Each line that the listener reads after the upload goes to the parser once, unchanged.
 - Each price that's accepted opens one call, which stays open until a round gives it one answer, at
   its own price. Each answer is sent once, and the connection doesn't end with a call still open,
   unless it's broken off by a lost client, the end of a shutdown, a resource limit or a panic.
+- No round of searching starts once the system has reported a connection's reset, or before the
+  earlier replies have been flushed.
 
 **Where the proofs stop.** They begin at the bytes that the listener library has read from a new
 connection, and end at the bytes that it's given to send. They rely on the claims of Stet's libraries
 about lines and numbers. "Valid" means within the limits that the code's own types set. They don't
-say that an answer ever comes, or how soon.
+say that an answer ever comes, or how soon, or that `is_broken_off` in src/talk.stet is true only for
+a lost client or the end of a shutdown.
 
 **Only tested.**
 - That searches finish and pass the check. They're compared with trying every set of blocks, and with
   the graph library's maximum flow.
 - That finished pits really do shrink the other searches.
 - That the limits on numbers and lines are as documented, and that a whole valid upload is accepted.
-- That each line after the upload reaches the parser once, however the calls were split.
+- That the calls' bytes are cut into the right lines, however they were split.
+- That a lost client's place goes to the next, and that a search's memory is in proportion to its
+  blocks.
 - Error messages and their line numbers, including those for input that's cut short at any byte.
 - The time limits: ten idle minutes, which don't run while a client waits for an answer, 30 s partway
   through a line or an upload, and a minute without reading. These use a simulated clock.
@@ -110,4 +118,4 @@ say that an answer ever comes, or how soon.
 - That the largest numbers don't overflow in a search or in its flow's check, which is also checked at
   run time. test/run.stet sends them, and the largest models, through the built server.
 
-Speed and memory were only measured by hand.
+Speed, and a connection's peak memory, were only measured by hand.
