@@ -4,24 +4,38 @@ fn positions(grid: Grid) -> List<Position> {
   List.filled_by(grid.block_count(), index => grid.position_of(index))
 }
 
-// All that basic steps lead to from `start`, without leaving the grid.
-fn reached(grid: Grid, spread: Spread, start: Position) -> Set<Position> {
-  steps = basic_steps(grid, spread)
+fn round_cone(spread: Spread, benches: Size) -> Cone {
+  Cone(List.filled(benches, Spreads.all_round(spread)))
+}
+
+fn cone_of(grid: Grid, cone: Cone, lower: Position) -> List<Position> {
+  positions(grid).filter(upper => cone.needs(lower, upper))
+}
+
+// All that `next` leads to from `start`, in any number of moves.
+fn reached(start: Position, next: fn(Position) -> List<Position>) -> Set<Position> {
   var found = Set<Position>(), pending: List<Position> = [start]
   while pending.pop() is some(from) {
-    for step in steps {
-      (x, y, bench) = (from.x + step.dx, from.y + step.dy, from.bench - step.up)
-      if not (0 <= x < grid.width and 0 <= y < grid.length and bench >= 0) { continue }
-      if found.add(Position { x, y, bench }) { pending.push(Position { x, y, bench }) }
+    for to in next(from) {
+      if found.add(to) { pending.push(to) }
     }
   }
 
   found
 }
 
+// Where the basic steps lead from one block, without leaving the grid.
+fn stepped_to(grid: Grid, steps: [List<Step>], from: Position) -> List<Position> {
+  steps[from.bench].filter_map(step => {
+    (x, y) = (from.x + step.dx, from.y + step.dy)
+    if not (0 <= x < grid.width and 0 <= y < grid.length) { return none }
+    some(Position { x, y, bench: from.bench - step.up })
+  })
+}
+
 test "the cone is round, widens with each bench, and includes its edge" {
   grid = Grid { width: 11, length: 11, benches: 7 }
-  needed = positions(grid).filter(upper => needs(1, Position { x: 5, y: 5, bench: 5 }, upper))
+  needed = cone_of(grid, round_cone(1, 7), Position { x: 5, y: 5, bench: 5 })
 
   // These are the numbers of lattice points in circles of radius 5, 4, 3, 2 and 1.
   expect List.filled_by(7, bench => needed.count(upper => upper.bench == bench))
@@ -30,9 +44,34 @@ test "the cone is round, widens with each bench, and includes its edge" {
 
 test "a steep wall steps back only every second bench" {
   lower = Position { x: 0, y: 0, bench: 2 }
-  expect not needs(0.5, lower, Position { x: 1, y: 0, bench: 1 })
-  expect needs(0.5, lower, Position { x: 1, y: 0, bench: 0 })
-  expect not needs(0.49, lower, Position { x: 1, y: 0, bench: 0 })
+  expect not round_cone(0.5, 3).needs(lower, Position { x: 1, y: 0, bench: 1 })
+  expect round_cone(0.5, 3).needs(lower, Position { x: 1, y: 0, bench: 0 })
+  expect not round_cone(0.49, 3).needs(lower, Position { x: 1, y: 0, bench: 0 })
+}
+
+test "each side steps back by its own spreads, on the benches above the block" {
+  cone = Cone([
+    Spreads { north: 1, east: 2, south: 3, west: 4 },
+    Spreads { north: 0.5, east: 1, south: 1, west: 1.25 },
+    Spreads.all_round(4),
+  ])
+
+  grid = Grid { width: 21, length: 21, benches: 3 }
+  needed = cone_of(grid, cone, Position { x: 10, y: 10, bench: 2 })
+  (xs, ys) = (needed.map(upper => upper.x - 10), needed.map(upper => upper.y - 10))
+  expect [ys.max(), xs.max(), ys.min(), xs.min()] == [1, 3, -4, -5]
+}
+
+test "the edge is exact in the deepest cone, whose squares don't fit in 64 bits" {
+  lower = Position { x: 0, y: 0, bench: 249 }
+  expect round_cone(4, 250).needs(lower, Position { x: 249, y: 249, bench: 0 })
+
+  // 240² + 70² = 250²
+  edge = Position { x: 240, y: 70, bench: 49 }
+  var spreads = List.filled(250, Spreads.all_round(1.25))
+  expect Cone(spreads).needs(lower, edge)
+  spreads[100].north = 1.24
+  expect not Cone(spreads).needs(lower, edge)
 }
 
 test "the basic steps reach exactly the cone" (
@@ -42,10 +81,25 @@ test "the basic steps reach exactly the cone" (
   spread: Spread,
   column: u8,
 ) {
-  grid = Grid { width, length, benches }
+  (grid, cone) = (Grid { width, length, benches }, round_cone(spread, benches))
   start = grid.position_of(grid.block_count() - 1 - Int(column) % (width * length))
-  cone = positions(grid).filter(upper => needs(spread, start, upper))
-  expect reached(grid, spread, start) == Set.of(cone)
+  steps = cone.basic_steps(grid)
+  expect reached(start, from => stepped_to(grid, steps, from)) == Set.of(cone_of(grid, cone, start))
 }
 
-expect basic_steps(Grid { width: 40, length: 40, benches: 10 }, 1).size == 25
+test "with any walls, the basic steps stay in the cone, and reach the cones of its blocks" (
+  width: SmallSide,
+  length: SmallSide,
+  benches: SmallSide,
+  spreads: [Spreads; 9],
+  column: u8,
+) {
+  (grid, cone) = (Grid { width, length, benches }, Cone(copy spreads[..benches]))
+  start = grid.position_of(grid.block_count() - 1 - Int(column) % (width * length))
+  steps = cone.basic_steps(grid)
+  expect stepped_to(grid, steps, start).all(upper => cone.needs(start, upper))
+  expect reached(start, from => stepped_to(grid, steps, from))
+    == reached(start, from => cone_of(grid, cone, from))
+}
+
+expect round_cone(1, 10).basic_steps(Grid { width: 40, length: 40, benches: 10 })[9].size == 25

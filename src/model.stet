@@ -2,7 +2,7 @@
 //
 // The ranges here keep every value exact. The most that a pit can be worth is 2.5e18 cents, which
 // fits in a Money.
-import ./cone { Spread, Step }
+import ./cone { Cone, Spread, Spreads, Step }
 import ./grid { Grid, Position }
 import ./rules
 
@@ -38,10 +38,12 @@ pub data Header { grid: Grid, spread: Spread, costs: Costs }
 pub type Model {
   pub readonly grid: Grid,
   pub readonly spread: Spread,
+  pub readonly cone: Cone,
   pub readonly costs: Costs,
-  pub readonly blocks: List<Block>,  // one for each position, in the grid's order
-  pub readonly steps: List<Step>,    // the cone's basic steps
+  pub readonly blocks: List<Block>,      // one for each position, in the grid's order
+  pub readonly steps: List<List<Step>>,  // the cone's basic steps from each bench
 }
+  claim @cone.spreads.size == @grid.benches
   claim @blocks.size == @grid.block_count()
   claim every index, block in @blocks { @grid.has(block.at) and @grid.index_of(block.at) == index }
 
@@ -94,7 +96,8 @@ pub fn Upload.finish(self) -> Model {
     rock: @rocks[index] else air,
   })
 
-  model = Model { grid, spread, costs, blocks, steps: cone.basic_steps(grid, spread) }
+  cone = Cone(List.filled(grid.benches, Spreads.all_round(spread)))
+  model = Model { grid, spread, cone, costs, blocks, steps: cone.basic_steps(grid) }
   proof each_position_has_one_block(model)
   model
 }

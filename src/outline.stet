@@ -1,5 +1,5 @@
 // The shape of a pit, as the number of benches that are dug in each column of blocks.
-import ./cone { Spread }
+import ./cone { Cone, Direction }
 import ./grid { Grid, Position }
 import ./rules
 
@@ -30,13 +30,13 @@ pub fn Outline.fits(self, grid: Grid) -> Bool {
 
 // Whether no dug block has an undug one in its cone. This goes by the cone itself, and not by its
 // basic steps, so that it would catch a mistake in those.
-pub fn Outline.is_stable(self, grid: Grid, spread: Spread) -> Bool {
+pub fn Outline.is_stable(self, grid: Grid, cone: Cone) -> Bool {
   require @fits(grid)
-  claim if result { rules.has_safe_walls(grid, spread, self) }
+  claim if result { rules.has_safe_walls(grid, cone, self) }
 
   for y in 0..grid.length {
     invariant every at: Position {
-      if at.y < y { is_safe(self, grid, spread, at) }
+      if at.y < y { is_safe(self, grid, cone, at) }
     }
 
     for x in 0..grid.width {
@@ -44,39 +44,43 @@ pub fn Outline.is_stable(self, grid: Grid, spread: Spread) -> Bool {
       depth = Int(@rows[y][x])
       if depth == 0 { continue }
       floor = Position { x, y, bench: depth - 1 }
-      if not @clears_cone(grid, spread, floor) { return false }
-      proof column_is_safe(self, grid, spread, floor)
+      if not @clears_cone(grid, cone, floor) { return false }
+      proof column_is_safe(self, grid, cone, floor)
     }
   }
 
   true
 }
 
-fn Outline.clears_cone(self, grid: Grid, spread: Spread, lower: Position) -> Bool {
+fn Outline.clears_cone(self, grid: Grid, cone: Cone, lower: Position) -> Bool {
   require @fits(grid)
-  claim if result { rules.is_uncovered(grid, spread, self, lower) }
+  claim if result { rules.is_uncovered(grid, cone, self, lower) }
 
-  reach = spread.units * lower.bench / 100
-  proof cone_is_within_reach(spread, lower)
-  for y in max(lower.y - reach, 0)..min(lower.y + reach + 1, grid.length) {
+  (north, south) = (reach(cone, :north, lower), reach(cone, :south, lower))
+  (east, west) = (reach(cone, :east, lower), reach(cone, :west, lower))
+  proof cone_is_within_reach(cone, lower)
+  for y in max(lower.y - south, 0)..min(lower.y + north + 1, grid.length) {
     invariant every at: Position {
-      if at.y < y { is_cleared(self, grid, spread, lower, at) }
+      if at.y < y { is_cleared(self, grid, cone, lower, at) }
     }
 
-    for x in max(lower.x - reach, 0)..min(lower.x + reach + 1, grid.width) {
+    for x in max(lower.x - west, 0)..min(lower.x + east + 1, grid.width) {
       invariant every at: Position {
-        if at.y == y and at.x < x { is_cleared(self, grid, spread, lower, at) }
+        if at.y == y and at.x < x { is_cleared(self, grid, cone, lower, at) }
       }
 
       // If the cone misses a column's top undug block, it misses those below it too.
       bench = Int(@rows[y][x])
-      if bench < lower.bench and cone.needs(spread, lower, Position { x, y, bench }) {
-        return false
-      }
+      if cone.needs(lower, Position { x, y, bench }) { return false }
 
-      proof cone_widens(spread, x - lower.x, y - lower.y, lower.bench - bench)
+      proof cone_widens(cone, lower, Position { x, y, bench })
     }
   }
 
   true
+}
+
+// How many columns a block's cone reaches to one side, on the top bench.
+fn reach(cone: Cone, side: Direction, lower: Position) -> Int {
+  cone.setback(side, 0, lower.bench) / 100
 }

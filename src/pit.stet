@@ -1,7 +1,6 @@
 // A finished pit. Nothing that a search says is trusted: the only way to make a Pit is to check the
 // search's flow, which is far simpler than finding it.
 import ./bounds { Bounds }
-import ./cone
 import ./forest { Payment }
 import ./grid { Position }
 import ./model { Model, Money, Price, max_cost, max_metal, max_price, max_tonnes }
@@ -21,7 +20,7 @@ pub type Pit {
 pub spec fn Pit.is_right_for(self, model: Model) -> Bool {
   dug = rules.dug_by(model, @outline)
   rules.has_shape_of(@outline, model.grid)
-    and rules.has_safe_walls(model.grid, model.spread, @outline)
+    and rules.has_safe_walls(model.grid, model.cone, @outline)
     and rules.is_best(model, @price, dug)
     and @tonnes == rules.tonnes_in(model, dug)
     and @value.units == rules.cents_in(model, @price, dug)
@@ -78,7 +77,7 @@ pub fn certify(model: Model, price: Price, bounds: Bounds, proposal: Proposal) -
   claim if result is some(pit) { pit.price == price and pit.is_right_for(model) }
 
   outline = proposal.outline
-  if not outline.fits(model.grid) or not outline.is_stable(model.grid, model.spread) { return none }
+  if not outline.fits(model.grid) or not outline.is_stable(model.grid, model.cone) { return none }
 
   balances = try balances_after(model, price, proposal)
   for index, block in model.blocks {
@@ -122,7 +121,7 @@ fn balances_after(model: Model, price: Price, proposal: Proposal) -> List<i128>?
 fn is_allowed(model: Model, outline: Outline, payment: Payment) -> Bool {
   (lower, upper) = (model.blocks[payment.lower].at, model.blocks[payment.upper].at)
   payment.amount >= 0
-    and cone.needs(model.spread, lower, upper)
+    and model.cone.needs(lower, upper)
     and outline.holds(lower) == outline.holds(upper)
 }
 

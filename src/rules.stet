@@ -1,6 +1,6 @@
 // The rules of a pit, in the terms that claims use. None of this runs, and it calls none of the
 // code that it judges.
-import ./cone { Spread }
+import ./cone { Cone, Direction, Spreads }
 import ./grid { Grid, Position }
 import ./model { Block, Costs, Header, Model, Price, Rock }
 import ./outline { Outline }
@@ -26,14 +26,39 @@ pub spec fn is_model_of(model: Model, header: Header, given: [Block]) -> Bool {
 
 pub spec fn is_air(rock: Rock) -> Bool { rock.tonnes == 0 and rock.metal == 0 }
 
-// A cone's radius grows by `spread`, which is kept in hundredths, with each bench that it rises.
-pub spec fn reaches(spread: Spread, dx: Int, dy: Int, up: Int) -> Bool {
-  radius = spread.units * up
-  up > 0 and 10_000 * (dx * dx + dy * dy) <= radius * radius
+pub spec fn hundredths_toward(spreads: Spreads, side: Direction) -> Int {
+  match side {
+    :north => spreads.north.units
+    :east => spreads.east.units
+    :south => spreads.south.units
+    :west => spreads.west.units
+  }
 }
 
-pub spec fn is_in_cone(spread: Spread, lower: Position, upper: Position) -> Bool {
-  reaches(spread, upper.x - lower.x, upper.y - lower.y, lower.bench - upper.bench)
+// The sum of one side's spreads, from bench `upper` to the one above `lower`, in hundredths.
+pub spec fn setback(benches: [Spreads], side: Direction, upper: Int, lower: Int) -> Int {
+  if not (0 <= upper <= lower <= benches.size) { return 0 }
+  benches[upper..lower].sum(spreads => hundredths_toward(spreads, side))
+}
+
+// (dx / a)² + (dy / b)² ≤ 1, where the radii a and b are in hundredths.
+pub spec fn is_in_ellipse(dx: Int, dy: Int, a: Int, b: Int) -> Bool {
+  10_000 * (dx * dx * b * b + dy * dy * a * a) <= a * a * b * b
+}
+
+pub spec fn east_or_west(dx: Int) -> Direction {
+  if dx < 0 { :west } else { :east }
+}
+
+pub spec fn north_or_south(dy: Int) -> Direction {
+  if dy < 0 { :south } else { :north }
+}
+
+pub spec fn is_in_cone(cone: Cone, lower: Position, upper: Position) -> Bool {
+  (dx, dy) = (upper.x - lower.x, upper.y - lower.y)
+  a = setback(cone.spreads, east_or_west(dx), upper.bench, lower.bench)
+  b = setback(cone.spreads, north_or_south(dy), upper.bench, lower.bench)
+  upper.bench < lower.bench and is_in_ellipse(dx, dy, a, b)
 }
 
 // The outline has a depth for each column, and none is below the model's floor.
@@ -49,17 +74,17 @@ pub spec fn is_inside(outline: Outline, at: Position) -> Bool {
     and at.bench < outline.rows[at.y][at.x]
 }
 
-pub spec fn is_uncovered(grid: Grid, spread: Spread, outline: Outline, lower: Position) -> Bool {
+pub spec fn is_uncovered(grid: Grid, cone: Cone, outline: Outline, lower: Position) -> Bool {
   every upper: Position {
-    if is_in_grid(grid, upper) and is_in_cone(spread, lower, upper) { is_inside(outline, upper) }
+    if is_in_grid(grid, upper) and is_in_cone(cone, lower, upper) { is_inside(outline, upper) }
   }
 }
 
 // Every block in the cone above a dug block is dug too.
-pub spec fn has_safe_walls(grid: Grid, spread: Spread, outline: Outline) -> Bool {
+pub spec fn has_safe_walls(grid: Grid, cone: Cone, outline: Outline) -> Bool {
   every lower: Position {
     if is_in_grid(grid, lower) and is_inside(outline, lower) {
-      is_uncovered(grid, spread, outline, lower)
+      is_uncovered(grid, cone, outline, lower)
     }
   }
 }
@@ -97,7 +122,7 @@ pub spec fn blocks_in(model: Model, dug: [Bool]) -> Int { total(model.blocks.map
 pub spec fn can_be_dug(model: Model, dug: [Bool]) -> Bool {
   dug.size == model.blocks.size and every i, lower in model.blocks {
     every j, upper in model.blocks {
-      if dug[i] and is_in_cone(model.spread, lower.at, upper.at) { dug[j] }
+      if dug[i] and is_in_cone(model.cone, lower.at, upper.at) { dug[j] }
     }
   }
 }

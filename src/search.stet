@@ -141,9 +141,9 @@ fn Search.find_needed_block(edit self, model: Model, root: NodeId) -> (NodeId, N
 
 fn Search.scan_cone(edit self, model: Model, node: NodeId, wanted: Label) -> NodeId? {
   (at, grid) = (model.blocks[node].at, model.grid)
-  for index in Int(@next_steps[node])..model.steps.size {
-    step = model.steps[index]
-    if step.up > at.bench { break }
+  steps = model.steps[at.bench]
+  for index in Int(@next_steps[node])..steps.size {
+    step = steps[index]
     @effort_left -= 1
     if not (0 <= at.x + step.dx < grid.width and 0 <= at.y + step.dy < grid.length) { continue }
 
@@ -154,7 +154,7 @@ fn Search.scan_cone(edit self, model: Model, node: NodeId, wanted: Label) -> Nod
     }
   }
 
-  @next_steps[node] = u16(model.steps.size)
+  @next_steps[node] = u16(steps.size)
   none
 }
 

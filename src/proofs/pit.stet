@@ -50,7 +50,7 @@ proof fn payment_is_fair(
     payment.amount >= 0,
     dug[payment.lower] == dug[payment.upper]
   require rules.is_in_cone(
-    model.spread,
+    model.cone,
     model.blocks[payment.lower].at,
     model.blocks[payment.upper].at,
   )
@@ -80,7 +80,7 @@ proof fn settled_pit_is_best(
   outline: Outline,
   balances: [Int],
 ) {
-  require bounds.hold_at(model, price), rules.has_safe_walls(model.grid, model.spread, outline)
+  require bounds.hold_at(model, price), rules.has_safe_walls(model.grid, model.cone, outline)
   require is_fair(model, price, rules.dug_by(model, outline), balances)
   require every i, block in model.blocks { is_settled_at(bounds, outline, block.at, balances[i]) }
   claim rules.is_best(model, price, rules.dug_by(model, outline))
