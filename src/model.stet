@@ -3,7 +3,7 @@
 // The ranges here keep every value exact. The most that a pit can be worth is 2.5e18 cents, which
 // fits in a Money.
 import ./cone { Cone, Spread, Spreads, Step }
-import ./grid { Grid, Position }
+import ./grid { Coordinate, Grid, Position }
 import ./rules
 
 pub const max_tonnes = 1_000_000
@@ -22,6 +22,9 @@ pub data Costs { mining: Cost, milling: Cost }
 pub data Rock { tonnes: Tonnes, metal: Metal }
 pub data Block { at: Position, rock: Rock }
 
+// The spreads of benches `first` to `last`, both included.
+pub data Wall { first: Coordinate, last: Coordinate, spreads: Spreads } where first <= last
+
 const air = Rock { tonnes: 0, metal: 0 }
 
 // Rock that wouldn't pay for its milling goes to the waste dump, but still has to be mined.
@@ -37,7 +40,7 @@ pub data Header { grid: Grid, spread: Spread, costs: Costs }
 
 pub type Model {
   pub readonly grid: Grid,
-  pub readonly spread: Spread,
+  pub readonly spread: ProofOnly<Spread>,  // the header's, which code has to get from the cone
   pub readonly cone: Cone,
   pub readonly costs: Costs,
   pub readonly blocks: List<Block>,      // one for each position, in the grid's order
@@ -47,10 +50,11 @@ pub type Model {
   claim @blocks.size == @grid.block_count()
   claim every index, block in @blocks { @grid.has(block.at) and @grid.index_of(block.at) == index }
 
-// A model whose blocks are still arriving.
+// A model whose blocks and walls are still arriving.
 pub type Upload {
   pub readonly header: Header,
   pub readonly given: ProofOnly<List<Block>> = proof_only([]),  // every block that's been accepted
+  pub readonly walls: List<Wall> = [],
   rocks: List<Rock?>,
 }
   claim @rocks.size == @header.grid.block_count()
@@ -62,17 +66,22 @@ pub type Upload {
       @given.has(Block { at: @header.grid.position_of(index), rock })
     }
   }
+  claim every wall in @walls { wall.last < @header.grid.benches }
+  claim every i, wall in @walls {
+    every j in 0..i { not rules.share_a_bench(wall, @walls[j]) }
+  }
 
 pub type Misplaced = outside_model | given_twice
+pub type MisplacedWall = below_model | overlapping
 
 pub fn Upload.new(header: Header) -> Upload {
-  claim result.header == header and result.given.is_empty()
+  claim result.header == header and result.given.is_empty() and result.walls.is_empty()
 
   Upload { header, rocks: List<Rock?>.filled(header.grid.block_count(), none) }
 }
 
 pub fn Upload.add(edit self, block: Block) {
-  claim @header == old @header
+  claim @header == old @header and @walls == old @walls
   claim @given == if succeeds { old @given + [block] } else { old @given }
 
   // A block is refused for just these reasons.
@@ -86,9 +95,32 @@ pub fn Upload.add(edit self, block: Block) {
   @given = proof_only(@given + [block])
 }
 
+pub fn Upload.add_wall(edit self, wall: Wall) {
+  claim @header == old @header and @given == old @given
+  claim @walls == if succeeds { old @walls + [wall] } else { old @walls }
+
+  // A wall is refused for just these reasons.
+  claim fails
+    == (wall.last >= @header.grid.benches
+      or (old @walls).any(other => rules.share_a_bench(wall, other)))
+
+  if wall.last >= @header.grid.benches { fail MisplacedWall.below_model }
+  if @walls.any(other => other.first <= wall.last and wall.first <= other.last) {
+    fail MisplacedWall.overlapping
+  }
+
+  @walls.push(wall)
+}
+
+// A bench that no wall covers has the header's spread all round.
+fn Upload.spreads_at(self, bench: Size) -> Spreads {
+  @walls.first_where(wall => wall.first <= bench <= wall.last)?.spreads
+    else Spreads.all_round(@header.spread)
+}
+
 // A block that wasn't given is air.
 pub fn Upload.finish(self) -> Model {
-  claim rules.is_model_of(result, @header, @given)
+  claim rules.is_model_of(result, @header, @given, @walls)
 
   Header { grid, spread, costs } = @header
   blocks = List.filled_by(grid.block_count(), index => Block {
@@ -96,8 +128,16 @@ pub fn Upload.finish(self) -> Model {
     rock: @rocks[index] else air,
   })
 
-  cone = Cone(List.filled(grid.benches, Spreads.all_round(spread)))
-  model = Model { grid, spread, cone, costs, blocks, steps: cone.basic_steps(grid) }
+  cone = Cone(List.filled_by(grid.benches, bench => @spreads_at(bench)))
+  model = Model {
+    grid,
+    spread: proof_only(spread),
+    cone,
+    costs,
+    blocks,
+    steps: cone.basic_steps(grid),
+  }
+
   proof each_position_has_one_block(model)
   model
 }

@@ -19,3 +19,26 @@ test "blocks may come in any order, once each, and the rest are air" {
   expect upload.add(Block { ..east, at: Position { x: 0, y: 1, bench: 0 } }) fails :outside_model
   expect upload.finish().blocks.map(block => block.rock) == [air, air, east.rock]
 }
+
+fn wall(first: Coordinate, last: Coordinate) -> Wall {
+  Wall {
+    first,
+    last,
+    spreads: Spreads { north: 0.5, east: 2, south: 3, west: Spread(1 + first % 4) },
+  }
+}
+
+test "walls may come in any order, but not overlap, and other benches have the header's spread" {
+  var upload = Upload(Header { grid: Grid { width: 1, length: 1, benches: 6 }, spread: 1, costs })
+  (deep, shallow) = (wall(2, 4), wall(1, 1))
+  for next in each([deep, shallow], [shallow, deep]) { upload.add_wall(next) }
+
+  for refused in [deep, wall(0, 1), wall(3, 3), wall(4, 5), wall(0, 5)] {
+    expect upload.add_wall(refused) fails :overlapping
+  }
+
+  expect upload.add_wall(wall(5, 6)) fails :below_model
+  plain = Spreads.all_round(1)
+  expect upload.finish().cone.spreads
+    == [plain, shallow.spreads, deep.spreads, deep.spreads, deep.spreads, plain]
+}

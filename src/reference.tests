@@ -2,9 +2,9 @@
 // words, and use none of the program's own rules.
 import graph
 import random
-import ./cone { Spread }
-import ./grid { Grid }
-import ./model { Block, Costs, Header, Model, Price, Rock, Upload }
+import ./cone { Spread, Spreads }
+import ./grid { Grid, Position }
+import ./model { Block, Costs, Header, Model, Price, Rock, Upload, Wall }
 
 pub type TinySide = Int where 1 <= it <= 3
 pub type SmallSide = Int where 1 <= it <= 8
@@ -12,9 +12,22 @@ pub type SmallSide = Int where 1 <= it <= 8
 // Amounts are small and whole, so that pits often tie.
 pub type SmallPrice = Int where 0 <= it <= 12
 
-pub fn random_model(grid: Grid, spread: Spread, seed: u32) -> Model {
+// Spreads for some of the benches, from the top.
+pub type BenchWalls = List<Spreads?>
+
+pub fn add_walls(edit upload: Upload, walls: BenchWalls) {
+  for bench, given in walls.first_items(upload.header.grid.benches) {
+    spreads = given else continue
+    upload.add_wall(Wall { first: bench, last: bench, spreads }) catch _ {
+      panic("each bench has one wall")
+    }
+  }
+}
+
+pub fn random_model(grid: Grid, spread: Spread, seed: u32, walls: BenchWalls = []) -> Model {
   var rng = random.new(seed)
   var upload = Upload(Header { grid, spread, costs: Costs { mining: 1, milling: 1 } })
+  add_walls(edit upload, walls)
   ore_odds = 1 + rng.below(12)
   for index in 0..grid.block_count() {
     metal = if rng.below(ore_odds) == 0 { rng.below(4) } else { 0 }
@@ -35,14 +48,24 @@ pub fn cents_of(model: Model, block: Block, price: Price) -> Int {
   if milled > dumped { milled } else { dumped }
 }
 
+fn is_in_cone(benches: [Spreads], lower: Position, upper: Position) -> Bool {
+  var a = 0, b = 0  // in hundredths
+  for bench in upper.bench..lower.bench {
+    Spreads { north, east, south, west } = benches[bench]
+    a += if upper.x > lower.x { east.units } else { west.units }
+    b += if upper.y > lower.y { north.units } else { south.units }
+  }
+
+  (dx, dy) = (100 * (upper.x - lower.x), 100 * (upper.y - lower.y))
+  upper.bench < lower.bench and (dx * b).pow(2) + (dy * a).pow(2) <= (a * b).pow(2)
+}
+
 // Every pair of a block and another that has to be removed first.
 pub fn all_needs(model: Model) -> List<(Int, Int)> {
   var pairs = List<(Int, Int)>()
   for i, lower in model.blocks {
     for j, upper in model.blocks[..i] {
-      distance = F64((lower.at.x - upper.at.x).pow(2) + (lower.at.y - upper.at.y).pow(2)).sqrt()
-      radius = F64(model.spread.units * (lower.at.bench - upper.at.bench)) / 100.0
-      if distance <= radius { pairs.push((i, j)) }
+      if is_in_cone(model.cone.spreads, lower.at, upper.at) { pairs.push((i, j)) }
     }
   }
 

@@ -1,8 +1,8 @@
 // The rules of a pit, in the terms that claims use. None of this runs, and it calls none of the
 // code that it judges.
-import ./cone { Cone, Direction, Spreads }
+import ./cone { Cone, Direction, Spread, Spreads }
 import ./grid { Grid, Position }
-import ./model { Block, Costs, Header, Model, Price, Rock }
+import ./model { Block, Costs, Header, Model, Price, Rock, Wall }
 import ./outline { Outline }
 
 pub spec fn is_in_grid(grid: Grid, at: Position) -> Bool {
@@ -16,12 +16,34 @@ pub spec fn fills_its_grid(model: Model) -> Bool {
   }
 }
 
-// The model holds each block as it was uploaded, with air elsewhere.
-pub spec fn is_model_of(model: Model, header: Header, given: [Block]) -> Bool {
+// The model holds each block as it was uploaded, with air elsewhere, and each wall likewise, with
+// the header's spread elsewhere.
+pub spec fn is_model_of(model: Model, header: Header, given: [Block], walls: [Wall]) -> Bool {
   (model.grid, model.spread, model.costs) == (header.grid, header.spread, header.costs)
     and fills_its_grid(model)
     and (every block in given { model.blocks.has(block) })
-    and every block in model.blocks { given.has(block) or is_air(block.rock) }
+    and (every block in model.blocks { given.has(block) or is_air(block.rock) })
+    and (every wall in walls { has_wall(model, wall) })
+    and every bench, spreads in model.cone.spreads {
+      is_all_round(spreads, header.spread) or walls.any(wall => covers(wall, bench))
+    }
+}
+
+pub spec fn covers(wall: Wall, bench: Int) -> Bool { wall.first <= bench <= wall.last }
+
+pub spec fn share_a_bench(a: Wall, b: Wall) -> Bool { covers(a, b.first) or covers(b, a.first) }
+
+pub spec fn has_wall(model: Model, wall: Wall) -> Bool {
+  wall.last < model.grid.benches and every bench, spreads in model.cone.spreads {
+    if covers(wall, bench) { spreads == wall.spreads }
+  }
+}
+
+pub spec fn is_all_round(spreads: Spreads, spread: Spread) -> Bool {
+  spreads.north == spread
+    and spreads.east == spread
+    and spreads.south == spread
+    and spreads.west == spread
 }
 
 pub spec fn is_air(rock: Rock) -> Bool { rock.tonnes == 0 and rock.metal == 0 }

@@ -1,9 +1,9 @@
 import sim
-import ./cone { Spread }
+import ./cone { Spread, Spreads }
 import ./grid { Grid }
 import ./model { Block, Costs, Header, Rock, Upload }
 import ./pit { Pit }
-import ./reference { SmallPrice, SmallSide, TinySide, random_model }
+import ./reference { BenchWalls, SmallPrice, SmallSide, TinySide, random_model }
 
 fn finish(take search: Search, model: Model, bounds: Bounds, effort: Int) -> Pit {
   while not search.advance(model, effort) {}
@@ -25,6 +25,7 @@ test "it finds the pit that trying every set of blocks does" (
   benches: TinySide,
   is_section: Bool,
   spread: Spread,
+  walls: BenchWalls,
   seed: u32,
   dollars: SmallPrice,
 ) {
@@ -34,7 +35,7 @@ test "it finds the pit that trying every set of blocks does" (
     Grid { width: 2, length: 2, benches }
   }
 
-  model = random_model(grid, spread, seed)
+  model = random_model(grid, spread, seed, walls)
   price = Price(dollars)
   expect dug_by(model, found_alone(model, price)) == reference.best_by_trying_all(model, price)
 }
@@ -44,11 +45,12 @@ test "it finds the pit that the graph library does, however often it's stopped" 
   length: SmallSide,
   benches: SmallSide,
   spread: Spread,
+  walls: BenchWalls,
   seed: u32,
   dollars: SmallPrice,
   effort: u8,
 ) {
-  model = random_model(Grid { width, length, benches }, spread, seed)
+  model = random_model(Grid { width, length, benches }, spread, seed, walls)
   price = Price(dollars)
   expect dug_by(model, found_alone(model, price, Int(effort) + 1))
     == reference.best_by_library(model, price)
@@ -58,11 +60,12 @@ test "narrowing a search at any point leaves just the blocks between two pits, a
   width: SmallSide,
   benches: SmallSide,
   spread: Spread,
+  walls: BenchWalls,
   seed: u32,
   dollars: SmallPrice,
   others: List<(SmallPrice, u8)>,
 ) {
-  model = random_model(Grid { width, length: 5, benches }, spread, seed)
+  model = random_model(Grid { width, length: 5, benches }, spread, seed, walls)
   price = Price(dollars)
   var finished = List<Pit>(), search = Search(model, price, Bounds(model, price, []))
   var inner_size = 0, outer_size = model.blocks.size
@@ -81,14 +84,37 @@ test "narrowing a search at any point leaves just the blocks between two pits, a
   expect finish(search, model, Bounds(model, price, finished), 100) == found_alone(model, price)
 }
 
+fn flatter_of(a: Spreads, b: Spreads) -> Spreads {
+  Spreads {
+    north: max(a.north, b.north),
+    east: max(a.east, b.east),
+    south: max(a.south, b.south),
+    west: max(a.west, b.west),
+  }
+}
+
+test "flatter walls never make a pit worth more" (
+  width: SmallSide,
+  benches: SmallSide,
+  pairs: [(Spreads, Spreads); 8],
+  seed: u32,
+  dollars: SmallPrice,
+) {
+  grid = Grid { width, length: 5, benches }
+  steep = random_model(grid, 1, seed, pairs.map(((own, _)) => some(own)))
+  flat = random_model(grid, 1, seed, pairs.map(((own, other)) => some(flatter_of(own, other))))
+  expect found_alone(flat, Price(dollars)).value <= found_alone(steep, Price(dollars)).value
+}
+
 type Width = Int where 1 <= it <= 250
 type Benches = Int where 1 <= it <= 20
 type Grade = Int where 0 <= it <= 200
 
 // A cross-section whose grade changes evenly from one of `grades` to the next. At a price of 1, a
 // grade of 100 breaks even.
-fn graded_section(grid: Grid, spread: Spread, grades: [Grade; 3]) -> Model {
+fn graded_section(grid: Grid, spread: Spread, walls: BenchWalls, grades: [Grade; 3]) -> Model {
   var upload = Upload(Header { grid, spread, costs: Costs { mining: 1, milling: 0 } })
+  reference.add_walls(edit upload, walls)
   for index in 0..grid.block_count() {
     at = grid.position_of(index)
     (half, past) = (2 * at.x / grid.width, 2 * at.x % grid.width)
@@ -104,11 +130,15 @@ test "a search's memory depends on the number of blocks, wherever the ore is" (
   width: Width,
   benches: Benches,
   spread: Spread,
+  walls: BenchWalls,
   grades: [Grade; 3],
   seed: u32,
 ) {
   grid = Grid { width, length: 1, benches }
-  for model in [graded_section(grid, spread, grades), random_model(grid, spread, seed)] {
+  for model in [
+    graded_section(grid, spread, walls, grades),
+    random_model(grid, spread, seed, walls),
+  ] {
     bounds = Bounds(model, 1, [])
     bytes = sim.bytes_allocated(() => {
       var search = Search(model, 1, bounds)

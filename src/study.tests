@@ -1,7 +1,7 @@
 import ./cone { Spread }
 import ./grid { Grid }
 import ./model { Block }
-import ./reference { SmallPrice, SmallSide, random_model }
+import ./reference { BenchWalls, SmallPrice, SmallSide, random_model }
 
 type Action = open(SmallPrice) | run(u8)
 
@@ -19,10 +19,11 @@ test "however calls and rounds interleave, each call gets its own best pit, once
   width: SmallSide,
   benches: SmallSide,
   spread: Spread,
+  walls: BenchWalls,
   seed: u32,
   actions: List<Action>,
 ) {
-  model = random_model(Grid { width, length: 3, benches }, spread, seed)
+  model = random_model(Grid { width, length: 3, benches }, spread, seed, walls)
   var study = Study(model), asked = List<Price>(), answers = List<Answer>()
   for action in actions {
     match action {
