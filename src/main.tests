@@ -4,6 +4,9 @@ import tasks
 import server/scenarios { checkpoint, close, send_sigterm, wait, write_bytes }
 import ./client { Client, Heard }
 
+const unknown_line =
+  "expected block X Y BENCH TONNES METAL, wall FIRST LAST north N east E south S west W, or end"
+
 const header = "model 5 1 2 spread 1 mining 2 milling 8\n"
 
 // A cross-section with one block of ore on the second bench, and a cheaper one beside it.
@@ -66,7 +69,7 @@ test "a bad upload is refused with its line, and the connection is closed" with 
         header.replace("8", "8.001"),
         "line 1: a cost must be from 0 to 10000, with at most two decimal places",
       ),
-      (header + "block 0 0 0 1\n", "line 2: expected block X Y BENCH TONNES METAL, or end"),
+      (header + "block 0 0 0 1\n", "line 2: {unknown_line}"),
       (header + "block -1 0 0 1 1\n", "line 2: a coordinate must be a whole number from 0 to 249"),
       (header + "block 0 0 0 1.5 1\n", "line 2: tonnes must be a whole number from 0 to 1000000"),
       (
@@ -99,6 +102,134 @@ test "an outline has a line for each row, and counts the air that it passes thro
     upload = "model 4 3 2 spread 1 mining 1 milling 0\nblock 2 0 1 7 5\nend\n"
     expect send("a", upload + "price 2\n")
       == "ready 24\npit 2.00 tonnes 7 value 3.00 searched 24\n0 1 2 1\n0 0 1 0\n0 0 0 0\n"
+  })
+}
+
+// Every block is a tonne that costs 1.00 to mine, and just the one at `ore` has a unit of metal.
+// The walls go before the blocks and after them.
+fn one_ore_block(
+  size: (Int, Int, Int),
+  ore: (Int, Int, Int),
+  before: Str,
+  after: Str = "",
+) -> Text {
+  (width, length, benches) = size
+  var upload = "model {width} {length} {benches} spread 1 mining 1 milling 0\n{before}"
+  for index in 0..width * length * benches {
+    (x, y, bench) = (index % width, index / width % length, index / width / length)
+    upload.add("block {x} {y} {bench} 1 {Int((x, y, bench) == ore)}\n")
+  }
+
+  upload + after + "end\n"
+}
+
+// The totals and the outline of the pit at one price, on one line.
+fn pit_at(upload: Str, price: Str) -> Text {
+  lines = send_only("{upload}price {price}\n").lines()
+  ["pit", _, "tonnes", tonnes, "value", value, "searched", _] =
+    lines[1].words().list() else panic("the reply isn't a pit")
+
+  "{tonnes} t, {value}: " + lines[2..].join(" / ")
+}
+
+fn round_wall(benches: Str, spread: Str) -> Text {
+  "wall {benches} north {spread} east {spread} south {spread} west {spread}\n"
+}
+
+test "the east and west walls differ, and a tie still goes to the smaller pit" with scenarios {
+  with_server(() => {
+    upload = one_ore_block((7, 1, 3), (2, 0, 2), "wall 0 2 north 1 east 2 south 1 west 0.5\n")
+    expect pit_at(upload, "10") == "0 t, 0.00: 0 0 0 0 0 0 0"
+    expect pit_at(upload, "10.01") == "10 t, 0.01: 0 1 3 2 2 1 1"
+  })
+}
+
+test "walls differ by depth, in either order, and a bench that's left out has the model's spread"
+    with scenarios {
+  with_server(() => {
+    (deep, shallow) = (round_wall("2 3", "0.5"), round_wall("0 0", "2"))
+    (before, after) = each((deep, shallow), (shallow, deep))
+    expect pit_at(one_ore_block((9, 1, 4), (4, 0, 3), before, after), "20")
+      == "12 t, 8.00: 0 1 1 2 4 2 1 1 0"
+  })
+}
+
+test "the wall on a block's own bench doesn't widen its cone" with scenarios {
+  with_server(() => {
+    upload = one_ore_block((9, 1, 4), (4, 0, 3), each(round_wall("3 3", "4"), ""))
+    expect pit_at(upload, "20") == "16 t, 4.00: 0 1 2 3 4 3 2 1 0"
+  })
+}
+
+test "a cone's outline is four quarters of ellipses" with scenarios {
+  with_server(() => {
+    upload = one_ore_block((5, 4, 2), (1, 1, 1), "wall 0 0 north 2 east 3 south 1 west 1\n")
+    expect pit_at(upload, "20") == "11 t, 9.00: 0 1 0 0 0 / 1 2 1 1 1 / 0 1 1 1 0 / 0 1 0 0 0"
+  })
+}
+
+test "a block that's exactly on an ellipse's edge is dug" with scenarios {
+  with_server(() => {
+    (east, expected) = each(
+      ("2.5", "14 t, 6.00: 3 2 2 1 1 1 / 1 1 1 1 0 0"),
+      ("2.49", "12 t, 8.00: 3 2 2 1 1 0 / 1 1 1 0 0 0"),
+    )
+
+    walls = "wall 0 0 north 1 east 2.5 south 0.01 west 0.01\n"
+      + "wall 1 1 north 0.25 east {east} south 0.01 west 0.01\n"
+    expect pit_at(one_ore_block((6, 2, 3), (0, 0, 2), walls), "20") == expected
+  })
+}
+
+test "a dug block's cone is dug, even beyond the cone of the block that needed it" with scenarios {
+  with_server(() => {
+    walls = "wall 0 0 north 3 east 0.01 south 0.01 west 0.01\n"
+      + "wall 1 1 north 0.01 east 3 south 0.01 west 0.01\n"
+    expect pit_at(one_ore_block((4, 4, 3), (0, 0, 2), walls), "30")
+      == "21 t, 9.00: 3 2 2 2 / 1 1 1 1 / 1 1 1 1 / 1 1 1 1"
+  })
+}
+
+test "walls may meet, but not overlap, even with the same spreads" with scenarios {
+  with_server(() => {
+    upload = one_ore_block((3, 3, 4), (0, 0, 0), round_wall("0 1", "1") + round_wall("1 3", "1"))
+    reply = write_bytes("a", upload, 1s)
+    expect reply.bytes().utf8_lossy()
+      == "error line 3: an earlier wall covers one of these benches\n"
+    expect reply.is_closed()
+    expect send("b", upload.replace("wall 1 3", "wall 2 3")) == "ready 36\n"
+  })
+}
+
+test "a bad wall is refused with its line, and the connection is closed" with scenarios {
+  with_server(() => {
+    bad_spread = "the spread must be from 0.01 to 4, with at most two decimal places"
+    for i, (line, error) in [
+      ("wall 2 1 north 1 east 1 south 1 west 1", "the first bench can't be greater than the last"),
+      (
+        "wall 0 4 north 1 east 1 south 1 west 1",
+        "the wall covers a bench that's outside the model",
+      ),
+      ("wall -1 3 north 1 east 1 south 1 west 1", "a bench must be a whole number from 0 to 249"),
+      ("wall 0 3 north 0 east 1 south 1 west 1", bad_spread),
+      ("wall 0 3 north 1 east 4.01 south 1 west 1", bad_spread),
+      ("wall 0 3 north 1 east 1 south 1.005 west 1", bad_spread),
+      ("wall 0 3 east 1 north 1 south 1 west 1", unknown_line),
+      ("wall 0 3 north 1 east 1 south 1", unknown_line),
+    ] {
+      reply = write_bytes("client-{i}", "model 3 3 4 spread 1 mining 1 milling 0\n{line}\n", 1s)
+      expect reply.bytes().utf8_lossy() == "error line 2: {error}\n"
+      expect reply.is_closed()
+    }
+  })
+}
+
+test "a wall outside the upload is refused, after the calls before it are answered" with scenarios {
+  with_server(() => {
+    wall = round_wall("0 1", "1")
+    expect send_only(wall + section).starts_with("error line 1: expected model ")
+    expect send_only(section + "price 30\n" + wall)
+      == "ready 10\n{small_pit(10)}error line 10: expected price PRICE\n"
   })
 }
 

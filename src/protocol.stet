@@ -1,7 +1,7 @@
 // The lines that clients send and receive. README.md describes them.
-import ./cone { Spread, Widths }
+import ./cone { Spread, Spreads, Widths }
 import ./grid { Coordinate, Grid, Position, Side }
-import ./model { Block, Cost, Costs, Header, Metal, Model, Money, Price, Rock, Tonnes }
+import ./model { Block, Cost, Costs, Header, Metal, Model, Money, Price, Rock, Tonnes, Wall }
 import ./outline { Depth }
 import ./study { Answer }
 import ./wire
@@ -32,26 +32,43 @@ pub fn parse_header(line: Str) -> Header {
   }
 }
 
-// Returns none for the line that ends the upload.
-pub fn parse_block(line: Str) -> Block? {
+// What may follow the header.
+pub type UploadLine = block(Block) | wall(Wall) | end
+
+const wall_form = "wall FIRST LAST north N east E south S west W"
+
+pub fn parse_upload_line(line: Str) -> UploadLine {
   claim never panics
-  claim if succeeds and result is some(block) { wire.says_block(line, block) }
-  claim (succeeds and result is none) == wire.says_end(line)
+  claim if succeeds and result is :block(block) { wire.says_block(line, block) }
+  claim if succeeds and result is :wall(wall) { wire.says_wall(line, wall) }
+  claim (succeeds and result is :end) == wire.says_end(line)
   claim every block: Block {
     if wire.says_block(line, block) { succeeds }
   }
 
+  claim every wall: Wall {
+    if wire.says_wall(line, wall) { succeeds }
+  }
+
   match line.words().list() {
-    ["end"] => none
-    ["block", x, y, bench, tonnes, metal] => Block {
+    ["end"] => :end
+    ["block", x, y, bench, tonnes, metal] => :block(Block {
       at: Position {
         x: parse_coordinate(x),
         y: parse_coordinate(y),
         bench: parse_coordinate(bench),
       },
       rock: Rock { tonnes: parse_tonnes(tonnes), metal: parse_metal(metal) },
-    }
-    else => fail expected("block X Y BENCH TONNES METAL, or end")
+    })
+    ["wall", first, last, "north", north, "east", east, "south", south, "west", west] => :wall(
+      wall_of(parse_bench(first), parse_bench(last), Spreads {
+        north: parse_spread(north),
+        east: parse_spread(east),
+        south: parse_spread(south),
+        west: parse_spread(west),
+      })
+    )
+    else => fail expected("block X Y BENCH TONNES METAL, {wall_form}, or end")
   }
 }
 
@@ -72,6 +89,13 @@ pub fn misplaced(reason: model.Misplaced) -> BadLine {
   match reason {
     :outside_model => BadLine { message: "the block is outside the model" }
     :given_twice => BadLine { message: "the block was given before" }
+  }
+}
+
+pub fn misplaced_wall(reason: model.MisplacedWall) -> BadLine {
+  match reason {
+    :below_model => BadLine { message: "the wall covers a bench that's outside the model" }
+    :overlapping => BadLine { message: "an earlier wall covers one of these benches" }
   }
 }
 
@@ -156,11 +180,21 @@ fn grid_of(width: Side, length: Side, benches: Side) -> Grid {
   Grid { width, length, benches }
 }
 
+fn wall_of(first: Coordinate, last: Coordinate, spreads: Spreads) -> Wall {
+  if first > last {
+    fail BadLine { message: "the first bench can't be greater than the last" }
+  }
+
+  Wall { first, last, spreads }
+}
+
 fn parse_side(word: Str) -> Side { parse_whole(word, "a side", 1, grid.max_side) }
 
 fn parse_coordinate(word: Str) -> Coordinate {
   parse_whole(word, "a coordinate", 0, grid.max_side - 1)
 }
+
+fn parse_bench(word: Str) -> Coordinate { parse_whole(word, "a bench", 0, grid.max_side - 1) }
 
 fn parse_tonnes(word: Str) -> Tonnes { parse_whole(word, "tonnes", 0, model.max_tonnes) }
 

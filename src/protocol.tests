@@ -4,7 +4,7 @@ fn is_accepted(line: Str) -> Bool {
   {
     match line.words().first() else "" {
       "model" => _ = parse_header(line)
-      "block" => _ = parse_block(line)
+      "block" | "wall" => _ = parse_upload_line(line)
       else => _ = parse_call(line)
     }
   } catch _ {
@@ -27,6 +27,12 @@ test "each number is accepted at both of its limits, and refused just past them"
     ("block 0 0 # 1 1", "-1", "0", "249", "250"),
     ("block 0 0 0 # 1", "-1", "0", "1000000", "1000001"),
     ("block 0 0 0 1 #", "-1", "0", "1000000", "1000001"),
+    ("wall # 249 north 1 east 1 south 1 west 1", "-1", "0", "249", "250"),
+    ("wall 0 # north 1 east 1 south 1 west 1", "-1", "0", "249", "250"),
+    ("wall 0 0 north # east 1 south 1 west 1", "0", "0.01", "4", "4.01"),
+    ("wall 0 0 north 1 east # south 1 west 1", "0", "0.01", "4", "4.01"),
+    ("wall 0 0 north 1 east 1 south # west 1", "0", "0.01", "4", "4.01"),
+    ("wall 0 0 north 1 east 1 south 1 west #", "0", "0.01", "4", "4.01"),
     ("price #", "-0.01", "0", "100000", "100000.01"),
   )
 

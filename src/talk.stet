@@ -3,7 +3,7 @@
 import net
 import tasks
 import server/listener { Connection }
-import ./model { Block, Header, Model, Price, Upload }
+import ./model { Block, Header, Model, Price, Upload, Wall }
 import ./protocol { BadLine, max_line_size }
 import ./study { Answer, Study, TooManyCalls }
 import ./wire
@@ -124,15 +124,18 @@ fn receive_model(edit connection: Connection, edit input: Input) -> Model {
   loop {
     invariant if is_new {
       is_between_lines(connection)
-        and says_upload(lines_read(connection), upload.header, upload.given)
+        and says_upload(lines_read(connection), upload.header, upload.given, upload.walls)
     }
 
     line = input.next(edit connection) catch listener.EndReason.closed {
       fail protocol.unfinished_upload()
     }
 
-    block = protocol.parse_block(line) else return upload.finish()
-    upload.add(block) catch reason { fail protocol.misplaced(reason) }
+    match protocol.parse_upload_line(line) {
+      :block(block) => upload.add(block) catch reason { fail protocol.misplaced(reason) }
+      :wall(wall) => upload.add_wall(wall) catch reason { fail protocol.misplaced_wall(reason) }
+      :end => return upload.finish()
+    }
   }
 }
 

@@ -1,6 +1,6 @@
 // What the protocol's text says, in the terms that claims use. As in rules.stet, none of this runs,
 // and it calls none of the code that it judges.
-import ./model { Block, Header, Model, Price }
+import ./model { Block, Header, Model, Price, Wall }
 import ./outline { Depth }
 import ./rules
 import ./study { Answer }
@@ -27,20 +27,44 @@ pub spec fn says_block(line: [u8], block: Block) -> Bool {
     and parsed_int(metal) == block.rock.metal
 }
 
+pub spec fn says_wall(line: [u8], wall: Wall) -> Bool {
+  line.word_list()
+      is ["wall", first, last, "north", north, "east", east, "south", south, "west", west]
+    and parsed_int(first) == wall.first
+    and parsed_int(last) == wall.last
+    and says_hundredths(north, wall.spreads.north.units)
+    and says_hundredths(east, wall.spreads.east.units)
+    and says_hundredths(south, wall.spreads.south.units)
+    and says_hundredths(west, wall.spreads.west.units)
+}
+
 pub spec fn says_end(line: [u8]) -> Bool { line.word_list() is ["end"] }
 
-// The lines are a header, some blocks and `end`. The model has that header and each of those
-// blocks, with air elsewhere.
+// The lines are a header, some blocks and walls, and `end`. The model has that header, each of
+// those blocks with air elsewhere, and each of those walls with the header's spread elsewhere.
 pub spec fn says_model(lines: [Text], model: Model) -> Bool {
   if lines.size < 2 { return false }
   middle = lines[1..lines.size - 1]
   says_header(lines[0], Header { grid: model.grid, spread: model.spread, costs: model.costs })
     and says_end(lines[lines.size - 1])
     and rules.fills_its_grid(model)
-    and middle.all(line => model.blocks.any(block => says_block(line, block)))
+    and middle.all(
+      line => model.blocks.any(block => says_block(line, block)) or says_wall_of(line, model)
+    )
     and model.blocks.all(
       block => rules.is_air(block.rock) or middle.any(line => says_block(line, block))
     )
+    and every bench, spreads in model.cone.spreads {
+      rules.is_all_round(spreads, model.spread) or middle.any(line => says_wall_at(line, bench))
+    }
+}
+
+pub spec fn says_wall_of(line: [u8], model: Model) -> Bool {
+  any wall: Wall { says_wall(line, wall) and rules.has_wall(model, wall) }
+}
+
+pub spec fn says_wall_at(line: [u8], bench: Int) -> Bool {
+  any wall: Wall { says_wall(line, wall) and rules.covers(wall, bench) }
 }
 
 pub spec fn lines_of(input: [u8]) -> [Text] { input.line_list().map(line => line.utf8_lossy()) }

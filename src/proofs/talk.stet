@@ -7,11 +7,17 @@ spec fn is_between_lines(connection: listener.Connection) -> Bool {
   wire.is_whole_lines(connection.consumed) and not connection.needs_crlf()
 }
 
-// The lines are a header and then some blocks.
-spec fn says_upload(lines: [Text], header: Header, given: [Block]) -> Bool {
-  lines.size == 1 + given.size
-    and wire.says_header(lines[0], header)
-    and every i, block in given { wire.says_block(lines[1 + i], block) }
+// The lines are a header, and then these blocks and walls in any order.
+spec fn says_upload(lines: [Text], header: Header, given: [Block], walls: [Wall]) -> Bool {
+  if lines.is_empty() { return false }
+  rest = lines[1..]
+  wire.says_header(lines[0], header)
+    and rest.all(
+      line => given.any(block => wire.says_block(line, block))
+        or walls.any(wall => wire.says_wall(line, wall))
+    )
+    and given.all(block => rest.any(line => wire.says_block(line, block)))
+    and walls.all(wall => rest.any(line => wire.says_wall(line, wall)))
 }
 
 proof fn one_more_line(before: [u8], line: [u8], had_crlf: Bool) {
