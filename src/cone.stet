@@ -31,7 +31,8 @@ fn Spreads.toward(self, side: Direction) -> Spread {
 // How far a wall steps back over several benches, in hundredths of a width.
 type Setback = Int where 0 <= it <= 100 * max_spread * grid.max_side
 
-type Offset = Int where -grid.max_side <= it <= grid.max_side
+// It's 16 bits because awkward walls can take more steps than the model has blocks.
+type Offset = i16 where -grid.max_side <= it <= grid.max_side
 
 // The way from a block to another one.
 pub data Step { dx: Offset, dy: Offset, up: Offset }
@@ -90,16 +91,21 @@ pub fn Cone.needs(self, lower: Position, upper: Position) -> Bool {
 
 fn squared(number: Int) -> i128 { i128(number) * i128(number) }
 
-// For each bench, the few steps from its blocks that reach their whole cones, with the shortest
-// rise first. They're taken one after another, each from the bench that the last one led to. A cone
-// can hold most of the model, so a search follows only these.
+// For each bench, the steps from its blocks that reach their whole cones, with the shortest rise
+// first. They're taken one after another, each from the bench that the last one led to. A cone can
+// hold most of the model, so a search follows only these.
 pub fn Cone.basic_steps(self, grid: Grid) -> List<List<Step>> {
+  // Down to the first change of walls, each bench's cone is the next one's with its top cut off. So
+  // a model without walls needs the steps of just one bench worked out.
+  shared = @spreads.find_where(spreads => spreads != @spreads[0]) else grid.benches - 1
+
   var by_bench = List.filled(grid.benches, List<Step>())
   for (x_sign, y_sign) in [(-1, -1), (-1, 1), (1, -1), (1, 1)] {
-    depths = @quarter_depths(grid, x_sign, y_sign)
-    for bench, edit steps in by_bench {
-      for step in quarter_steps(grid, depths, bench) {
-        steps.push(Step { dx: x_sign * step.dx, dy: y_sign * step.dy, up: step.up })
+    var rises = List<Rises>()
+    for bench in shared..grid.benches {
+      rises.push(@quarter_rises(grid, bench, x_sign, y_sign))
+      for Step { dx, dy, up } in quarter_steps(rises) {
+        by_bench[bench].push(Step { dx: Offset(x_sign * dx), dy: Offset(y_sign * dy), up })
       }
     }
   }
@@ -109,43 +115,50 @@ pub fn Cone.basic_steps(self, grid: Grid) -> List<List<Step>> {
     steps.dedup()  // A step along an axis is in more than one quarter.
   }
 
+  for bench in 0..shared {
+    by_bench[bench] = by_bench[shared].filter(step => step.up <= bench)
+  }
+
   by_bench
 }
 
-// One quarter of each bench's cone. The entry for the position (x, y, bench) is the number of
-// benches that the cone of a block on that bench takes from the column that's x and y widths away.
-fn Cone.quarter_depths(self, grid: Grid, x_sign: Int, y_sign: Int) -> List<u8> {
-  benches = List.filled_by(grid.benches, bench => bench)
+// How many benches up a cone first reaches the column that's [dx][dy] widths away, or none if
+// that's above the grid.
+type Rises = List<List<Offset?>>
+
+fn Cone.quarter_rises(self, grid: Grid, bench: Coordinate, x_sign: Int, y_sign: Int) -> Rises {
   corner = Position {
     x: if x_sign > 0 { 0 } else { grid.width - 1 },
     y: if y_sign > 0 { 0 } else { grid.length - 1 },
-    bench: 0,
+    bench,
   }
 
-  List.filled_by(grid.block_count(), index => {
-    away = grid.position_of(index)
-    lower = Position { ..corner, bench: away.bench }
-    (x, y) = (corner.x + x_sign * away.x, corner.y + y_sign * away.y)
-    u8(benches[..lower.bench].partition_point(bench => @needs(lower, Position { x, y, bench })))
-  })
+  above = List.filled_by(bench, upper => upper)
+  List.filled_by(grid.width, dx => List.filled_by(grid.length, dy => {
+    (x, y) = (corner.x + x_sign * dx, corner.y + y_sign * dy)
+    depth = above.partition_point(upper => @needs(corner, Position { x, y, bench: upper }))
+    if depth == 0 { none } else { some(Offset(bench + 1 - depth)) }
+  }))
 }
 
-// The basic steps from one bench, for one quarter of the cone. Two steps only stand in for a third
-// if all three lead the same way, since the block between them could otherwise be outside the grid.
-fn quarter_steps(grid: Grid, depths: [u8], bench: Coordinate) -> List<Step> {
+// The basic steps in one quarter, from the last bench in `rises`. The first one there also stands
+// for the benches above it.
+//
+// Two steps only stand in for a third if all three lead the same way, since the block between them
+// could otherwise be outside the grid.
+fn quarter_steps(rises: [Rises]) -> List<Step> {
+  own = rises.size - 1
   var steps = List<Step>()
-  for dx in 0..grid.width {
-    for dy in 0..grid.length {
-      depth = depths[grid.index_of(Position { x: dx, y: dy, bench })]
-      if depth == 0 { break }
-
-      is_implied = steps.any(first => {
-        if first.dx > dx or first.dy > dy { return false }
-        rest = Position { x: dx - first.dx, y: dy - first.dy, bench: bench - first.up }
-        depths[grid.index_of(rest)] >= depth
-      })
-
-      if not is_implied { steps.push(Step { dx, dy, up: bench + 1 - Int(depth) }) }
+  for dx, column_rises in rises[own] {
+    for dy, rise in column_rises {
+      up = rise else break
+      is_implied = steps.any(
+        first => first.dx <= dx
+          and first.dy <= dy
+          and rises[max(own - first.up, 0)][dx - first.dx][dy - first.dy] is some(rest)
+          and first.up + rest <= up
+      )
+      if not is_implied { steps.push(Step { dx: Offset(dx), dy: Offset(dy), up }) }
     }
   }
 

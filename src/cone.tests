@@ -92,9 +92,12 @@ test "with any walls, the basic steps stay in the cone, and reach the cones of i
   length: SmallSide,
   benches: SmallSide,
   spreads: [Spreads; 9],
+  first_change: SmallSide,
   column: u8,
 ) {
-  (grid, cone) = (Grid { width, length, benches }, Cone(copy spreads[..benches]))
+  grid = Grid { width, length, benches }
+  cone =
+    Cone(List.filled_by(benches, bench => spreads[if bench < first_change { 0 } else { bench }]))
   start = grid.position_of(grid.block_count() - 1 - Int(column) % (width * length))
   steps = cone.basic_steps(grid)
   expect stepped_to(grid, steps, start).all(upper => cone.needs(start, upper))
