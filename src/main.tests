@@ -105,6 +105,13 @@ test "an outline has a line for each row, and counts the air that it passes thro
   })
 }
 
+test "a pit may go down through all 250 benches" with scenarios {
+  with_server(() => {
+    expect send_only("model 1 1 250 spread 1 mining 0 milling 0\nblock 0 0 249 1 1\nend\nprice 1\n")
+      == "ready 250\npit 1.00 tonnes 1 value 1.00 searched 250\n250\n"
+  })
+}
+
 // Every block is a tonne that costs 1.00 to mine, and just the one at `ore` has a unit of metal.
 // The walls go before the blocks and after them.
 fn one_ore_block(

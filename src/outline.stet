@@ -71,7 +71,7 @@ fn Outline.clears_cone(self, grid: Grid, cone: Cone, lower: Position) -> Bool {
 
       // If the cone misses a column's top undug block, it misses those below it too.
       bench = Int(@rows[y][x])
-      if cone.needs(lower, Position { x, y, bench }) { return false }
+      if bench < lower.bench and cone.needs(lower, Position { x, y, bench }) { return false }
 
       proof cone_widens(cone, lower, Position { x, y, bench })
     }
