@@ -31,6 +31,8 @@ fn Spreads.toward(self, side: Direction) -> Spread {
 // How far a wall steps back over several benches, in hundredths of a width.
 type Setback = Int where 0 <= it <= 100 * max_spread * grid.max_side
 
+type Distance = Int where -grid.max_side < it < grid.max_side
+
 // It's 16 bits because awkward walls can take more steps than the model has blocks.
 type Offset = i16 where -grid.max_side <= it <= grid.max_side
 
@@ -67,8 +69,8 @@ fn total_setback(benches: [Spreads], side: Direction) -> Setback {
 }
 
 // How far one side of the cone of a block on bench `lower` has stepped back by bench `upper`.
-pub fn Cone.setback(self, side: Direction, upper: Coordinate, lower: Coordinate) -> Setback {
-  require upper <= lower < @spreads.size
+fn Cone.setback(self, side: Direction, upper: Coordinate, lower: Coordinate) -> Setback {
+  proved require upper <= lower < @spreads.size
   claim result == rules.setback(@spreads, side, upper, lower)
 
   @setbacks[lower][Int(side)] - @setbacks[upper][Int(side)]
@@ -77,19 +79,76 @@ pub fn Cone.setback(self, side: Direction, upper: Coordinate, lower: Coordinate)
 // Whether digging the block at `lower` means removing the one at `upper` first.
 pub fn Cone.needs(self, lower: Position, upper: Position) -> Bool {
   require lower.bench < @spreads.size
-  claim never panics  // So no walls overflow it.
   claim result == rules.is_in_cone(self, lower, upper)
 
-  if upper.bench >= lower.bench { return false }
-  (dx, dy) = (upper.x - lower.x, upper.y - lower.y)
-  a = @setback(if dx >= 0 { :east } else { :west }, upper.bench, lower.bench)
-  b = @setback(if dy >= 0 { :north } else { :south }, upper.bench, lower.bench)
+  @reaches(lower.bench, upper.bench, upper.x - lower.x, upper.y - lower.y)
+}
+
+// The same, for blocks on the benches `lower` and `upper` that are dx and dy widths apart.
+fn Cone.reaches(self, lower: Coordinate, upper: Coordinate, dx: Distance, dy: Distance) -> Bool {
+  proved require lower < @spreads.size
+  claim never panics  // So no walls overflow it.
+  claim result == rules.reaches(self, lower, upper, dx, dy)
+
+  if upper >= lower { return false }
+  a = @setback(if dx >= 0 { :east } else { :west }, upper, lower)
+  b = @setback(if dy >= 0 { :north } else { :south }, upper, lower)
 
   // This is (dx / a)² + (dy / b)² ≤ 1, multiplied out. The squares can take 67 bits.
   squared(100 * dx * b) + squared(100 * dy * a) <= squared(a * b)
 }
 
 fn squared(number: Int) -> i128 { i128(number) * i128(number) }
+
+// The number of benches that the cone of a block on bench `lower` takes from another column.
+fn Cone.depth_at(self, lower: Coordinate, dx: Distance, dy: Distance) -> Coordinate {
+  require lower < @spreads.size
+  claim every upper: Coordinate {
+    if rules.reaches(self, lower, upper, dx, dy) { upper < result }
+  }
+
+  lower.partition_point(upper => @reaches(lower, upper, dx, dy))
+}
+
+// The depths that a cone takes from the columns around its block, as far as they could be in the
+// grid. The block's own column is `depths[south][west]`.
+pub data Footprint {
+  west: Coordinate,
+  east: Coordinate,
+  south: Coordinate,
+  north: Coordinate,
+  depths: List<List<u8>>,
+}
+
+pub fn Cone.footprint(self, grid: Grid, bench: Coordinate) -> Footprint {
+  require bench < @spreads.size
+  claim result.holds_cone(self, grid, bench)
+
+  west = min(@setback(:west, 0, bench) / 100, grid.width - 1)
+  east = min(@setback(:east, 0, bench) / 100, grid.width - 1)
+  south = min(@setback(:south, 0, bench) / 100, grid.length - 1)
+  north = min(@setback(:north, 0, bench) / 100, grid.length - 1)
+  depths = List.filled_by(
+    south + north + 1,
+    y => List.filled_by(west + east + 1, x => u8(@depth_at(bench, x - west, y - south))),
+  )
+
+  Footprint { west, east, south, north, depths }
+}
+
+pub spec fn Footprint.holds_cone(self, cone: Cone, grid: Grid, bench: Coordinate) -> Bool {
+  @depths.size == @south + @north + 1
+    and (every row in @depths { row.size == @west + @east + 1 })
+    and every upper: Coordinate, dx: Int, dy: Int {
+      if dx.abs() < grid.width
+          and dy.abs() < grid.length
+          and rules.reaches(cone, bench, upper, dx, dy) {
+        -@west <= dx <= @east
+          and -@south <= dy <= @north
+          and upper < @depths[@south + dy][@west + dx]
+      }
+    }
+}
 
 // For each bench, the steps from its blocks that reach their whole cones, with the shortest rise
 // first. They're taken one after another, each from the bench that the last one led to. A cone can
@@ -127,16 +186,8 @@ pub fn Cone.basic_steps(self, grid: Grid) -> List<List<Step>> {
 type Rises = List<List<Offset?>>
 
 fn Cone.quarter_rises(self, grid: Grid, bench: Coordinate, x_sign: Int, y_sign: Int) -> Rises {
-  corner = Position {
-    x: if x_sign > 0 { 0 } else { grid.width - 1 },
-    y: if y_sign > 0 { 0 } else { grid.length - 1 },
-    bench,
-  }
-
-  above = List.filled_by(bench, upper => upper)
   List.filled_by(grid.width, dx => List.filled_by(grid.length, dy => {
-    (x, y) = (corner.x + x_sign * dx, corner.y + y_sign * dy)
-    depth = above.partition_point(upper => @needs(corner, Position { x, y, bench: upper }))
+    depth = @depth_at(bench, x_sign * dx, y_sign * dy)
     if depth == 0 { none } else { some(Offset(bench + 1 - depth)) }
   }))
 }

@@ -1,5 +1,5 @@
 // The shape of a pit, as the number of benches that are dug in each column of blocks.
-import ./cone { Cone, Direction }
+import ./cone { Cone, Footprint }
 import ./grid { Grid, Position }
 import ./rules
 
@@ -34,53 +34,40 @@ pub fn Outline.is_stable(self, grid: Grid, cone: Cone) -> Bool {
   require @fits(grid)
   claim if result { rules.has_safe_walls(grid, cone, self) }
 
-  for y in 0..grid.length {
+  // The cone of a column's deepest block holds the cones of all the others.
+  for bench in 0..grid.benches {
     invariant every at: Position {
-      if at.y < y { is_safe(self, grid, cone, at) }
+      if rules.is_in_grid(grid, at) and @rows[at.y][at.x] <= bench { is_safe(self, grid, cone, at) }
     }
 
-    for x in 0..grid.width {
-      // The cone of a column's deepest block holds the cones of all the others.
-      depth = Int(@rows[y][x])
-      if depth == 0 { continue }
-      floor = Position { x, y, bench: depth - 1 }
-      if not @clears_cone(grid, cone, floor) { return false }
-      proof column_is_safe(self, grid, cone, floor)
-    }
-  }
+    floor_depth = u8(bench + 1)
+    if not @rows.any(row => row.has(floor_depth)) { continue }
 
-  true
-}
-
-fn Outline.clears_cone(self, grid: Grid, cone: Cone, lower: Position) -> Bool {
-  require @fits(grid)
-  claim if result { rules.is_uncovered(grid, cone, self, lower) }
-
-  (north, south) = (reach(cone, :north, lower), reach(cone, :south, lower))
-  (east, west) = (reach(cone, :east, lower), reach(cone, :west, lower))
-  proof cone_is_within_reach(cone, lower)
-  for y in max(lower.y - south, 0)..min(lower.y + north + 1, grid.length) {
-    invariant every at: Position {
-      if at.y < y { is_cleared(self, grid, cone, lower, at) }
-    }
-
-    for x in max(lower.x - west, 0)..min(lower.x + east + 1, grid.width) {
-      invariant every at: Position {
-        if at.y == y and at.x < x { is_cleared(self, grid, cone, lower, at) }
+    footprint = cone.footprint(grid, bench)
+    for y in 0..grid.length {
+      for x in 0..grid.width {
+        if @rows[y][x] != floor_depth { continue }
+        floor = Position { x, y, bench }
+        if not @clears_cone(grid, footprint, floor) { return false }
+        proof column_is_safe(self, grid, cone, floor)
       }
-
-      // If the cone misses a column's top undug block, it misses those below it too.
-      bench = Int(@rows[y][x])
-      if bench < lower.bench and cone.needs(lower, Position { x, y, bench }) { return false }
-
-      proof cone_widens(cone, lower, Position { x, y, bench })
     }
   }
 
   true
 }
 
-// How many columns a block's cone reaches to one side, on the top bench.
-fn reach(cone: Cone, side: Direction, lower: Position) -> Int {
-  cone.setback(side, 0, lower.bench) / 100
+fn Outline.clears_cone(self, grid: Grid, footprint: Footprint, lower: Position) -> Bool {
+  (left, bottom) = (lower.x - footprint.west, lower.y - footprint.south)
+  (from, to) = (max(left, 0), min(lower.x + footprint.east + 1, grid.width))
+  for y in max(bottom, 0)..min(lower.y + footprint.north + 1, grid.length) {
+    (dug, needed) = (@rows[y][from..to], footprint.depths[y - bottom][from - left..to - left])
+
+    // With no way out of it, this loop compares many columns at a time.
+    var shortfall: u8 = 0
+    for i in 0..to - from { shortfall = max(shortfall, needed[i].saturating_sub(dug[i])) }
+    if shortfall > 0 { return false }
+  }
+
+  true
 }

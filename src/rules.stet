@@ -76,11 +76,15 @@ pub spec fn north_or_south(dy: Int) -> Direction {
   if dy < 0 { :south } else { :north }
 }
 
+// Whether a block on bench `lower` needs the one on bench `upper` that's dx and dy widths away.
+pub spec fn reaches(cone: Cone, lower: Int, upper: Int, dx: Int, dy: Int) -> Bool {
+  a = setback(cone.spreads, east_or_west(dx), upper, lower)
+  b = setback(cone.spreads, north_or_south(dy), upper, lower)
+  upper < lower and is_in_ellipse(dx, dy, a, b)
+}
+
 pub spec fn is_in_cone(cone: Cone, lower: Position, upper: Position) -> Bool {
-  (dx, dy) = (upper.x - lower.x, upper.y - lower.y)
-  a = setback(cone.spreads, east_or_west(dx), upper.bench, lower.bench)
-  b = setback(cone.spreads, north_or_south(dy), upper.bench, lower.bench)
-  upper.bench < lower.bench and is_in_ellipse(dx, dy, a, b)
+  reaches(cone, lower.bench, upper.bench, upper.x - lower.x, upper.y - lower.y)
 }
 
 // The outline has a depth for each column, and none is below the model's floor.
