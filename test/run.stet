@@ -15,8 +15,9 @@ const block_tonnes = 1000
 fn main() {
   with_server(memory: "2G", port => {
     _ = tasks.all(
-      () => check_deposit(port),
-      () => check_largest_numbers(port),
+      () => check_walled_deposit(port),
+      () => check_largest_numbers(port, walls: ""),
+      () => check_largest_numbers(port, walls: wall_on_every_bench()),
       () => check_cut_short(port),
     )
   })
@@ -24,6 +25,7 @@ fn main() {
   // This one has memory for just one client.
   with_server(memory: "320M", port => {
     check_rising_grade(port)
+    check_awkward_walls(port)
     check_lost_client(port, stops_sending: false)
     check_lost_client(port, stops_sending: true)
   })
@@ -46,8 +48,23 @@ fn with_server<E>(memory: Setting, check: fn(net.Port) fails E) {
   if exec.stop(server, :term, 10s) is not :exited(0) { panic("the server didn't stop cleanly") }
 }
 
-// Forty prices at once, on an ore body in 250,000 blocks.
-fn check_deposit(port: net.Port) {
+// No wall here is steeper than the model's own spread.
+fn check_walled_deposit(port: net.Port) {
+  walls = "wall 12 20 north 1.2 east 1.6 south 1.2 west 1.2\n"
+    + "wall 0 3 north 1.8 east 2.5 south 1.7 west 1.9\n"
+    + "wall 4 9 north 1.3 east 1.75 south 1.2 west 1.43\n"
+
+  (steep, flat) = (check_deposit(port, walls: ""), check_deposit(port, walls))
+  for i, pit in flat {
+    if pit.value > steep[i].value { panic("flatter walls made a pit worth more") }
+  }
+
+  if flat[39].value == steep[39].value { panic("the walls made no difference") }
+}
+
+// Forty prices at once, on an ore body in 250,000 blocks. Returns their pits, from the lowest
+// price.
+fn check_deposit(port: net.Port, walls: Str) -> List<Pit> {
   var rng = random.new(1), metals = List<Int>()
   for index in 0..250_000 {
     (x, y, bench) = (index % 100, index / 100 % 100, index / 10_000)
@@ -55,7 +72,7 @@ fn check_deposit(port: net.Port) {
     metals.push(if richness > 0 { rng.below(richness) } else { 0 })
   }
 
-  var upload = "model 100 100 25 spread 1.2 mining 2 milling 8\n"
+  var upload = "model 100 100 25 spread 1.2 mining 2 milling 8\n{walls}"
   for index, metal in metals {
     upload.add("block {index % 100} {index / 100 % 100} {index / 10_000} {block_tonnes} {metal}\n")
   }
@@ -83,11 +100,22 @@ fn check_deposit(port: net.Port) {
 
   alone = ask(port, upload, 100, [prices[14]])
   if alone != [Pit { ..pits[14], searched: 250_000 }] { panic("narrowing changed an answer") }
+  pits
+}
+
+// These are within a few hundredths of the flattest, so their sums are nearly the largest.
+fn wall_on_every_bench() -> Text {
+  List
+    .filled_by(
+      250,
+      bench => "wall {bench} {bench} north 4 east 3.9{bench % 10} south 3.99 west 4\n",
+    )
+    .join("")
 }
 
 // The most blocks, with the most metal, at the highest price, and as many calls as are allowed.
-fn check_largest_numbers(port: net.Port) {
-  var upload = "model 250 4 250 spread 4 mining 0.01 milling 0\n"
+fn check_largest_numbers(port: net.Port, walls: Str) {
+  var upload = "model 250 4 250 spread 4 mining 0.01 milling 0\n{walls}"
   for index in 0..250_000 {
     upload.add("block {index % 250} {index / 250 % 4} {index / 1000} 1000000 1000000\n")
   }
@@ -116,6 +144,15 @@ fn check_rising_grade(port: net.Port) {
   prices: List<Money> = [0.99, 1, 1.01, 1.02]
   pits = ask(port, rising_grade(250, 10, 100, spread: "0.5"), 10, prices)
   if pits.map(pit => pit.price).sorted() != prices { panic("each price wasn't answered once") }
+}
+
+// Of the walls that were tried, these take the most basic steps, about two for each block. Four
+// searches then run at once, for one block of ore under air.
+fn check_awkward_walls(port: net.Port) {
+  upload = "model 20 50 250 spread 1 mining 1 milling 0\n"
+    + "wall 1 249 north 0.99 east 3.59 south 0.99 west 3.59\nblock 10 25 100 1 1\nend\n"
+  pits = ask(port, upload, 50, [2, 3, 4, 5]).sorted_by(pit => pit.price)
+  if pits.map(pit => pit.value) != [1, 2, 3, 4] { panic("the ore wasn't dug at each price") }
 }
 
 // A client is lost early in a search of about a minute, and its place has to go to the next.
