@@ -2,6 +2,8 @@
 import ./grid { Coordinate, Grid, Position }
 import ./rules
 
+part proofs/cone
+
 pub const max_spread = 4
 
 pub type Widths = Decimal(2)
@@ -107,7 +109,18 @@ fn Cone.depth_at(self, lower: Coordinate, dx: Distance, dy: Distance) -> Coordin
     if rules.reaches(self, lower, upper, dx, dy) { upper < result }
   }
 
-  lower.partition_point(upper => @reaches(lower, upper, dx, dy))
+  depth = lower.partition_point(upper => @reaches(lower, upper, dx, dy))
+  prove depth == lower or not @reaches(lower, depth, dx, dy)
+  prove not rules.reaches(self, lower, depth, dx, dy)
+  prove every upper: Coordinate {
+    if rules.reaches(self, lower, upper, dx, dy) { upper < depth }
+  } by {
+    if depth <= upper and rules.reaches(self, lower, upper, dx, dy) {
+      widens(self, depth, upper, lower, lower, dx, dy)
+    }
+  }
+
+  depth
 }
 
 // The depths that a cone takes from the columns around its block, as far as they could be in the
@@ -133,21 +146,31 @@ pub fn Cone.footprint(self, grid: Grid, bench: Coordinate) -> Footprint {
     y => List.filled_by(west + east + 1, x => u8(@depth_at(bench, x - west, y - south))),
   )
 
+  prove every upper: Coordinate, dx: Int, dy: Int {
+    if dx.abs() < grid.width
+        and dy.abs() < grid.length
+        and rules.reaches(self, bench, upper, dx, dy) {
+      -west <= dx <= east and -south <= dy <= north and upper < depths[south + dy][west + dx]
+    }
+  } by {
+    if rules.reaches(self, bench, upper, dx, dy) { is_within_setbacks(self, bench, upper, dx, dy) }
+  }
+
   Footprint { west, east, south, north, depths }
 }
 
+pub spec fn Footprint.is_rectangle(self) -> Bool {
+  @depths.size == @south + @north + 1 and every row in @depths { row.size == @west + @east + 1 }
+}
+
 pub spec fn Footprint.holds_cone(self, cone: Cone, grid: Grid, bench: Coordinate) -> Bool {
-  @depths.size == @south + @north + 1
-    and (every row in @depths { row.size == @west + @east + 1 })
-    and every upper: Coordinate, dx: Int, dy: Int {
-      if dx.abs() < grid.width
-          and dy.abs() < grid.length
-          and rules.reaches(cone, bench, upper, dx, dy) {
-        -@west <= dx <= @east
-          and -@south <= dy <= @north
-          and upper < @depths[@south + dy][@west + dx]
-      }
+  @is_rectangle() and every upper: Coordinate, dx: Int, dy: Int {
+    if dx.abs() < grid.width
+        and dy.abs() < grid.length
+        and rules.reaches(cone, bench, upper, dx, dy) {
+      -@west <= dx <= @east and -@south <= dy <= @north and upper < @depths[@south + dy][@west + dx]
     }
+  }
 }
 
 // For each bench, the steps from its blocks that reach their whole cones, with the shortest rise

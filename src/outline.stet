@@ -1,6 +1,6 @@
 // The shape of a pit, as the number of benches that are dug in each column of blocks.
 import ./cone { Cone, Footprint }
-import ./grid { Grid, Position }
+import ./grid { Coordinate, Grid, Position }
 import ./rules
 
 part proofs/outline
@@ -40,17 +40,45 @@ pub fn Outline.is_stable(self, grid: Grid, cone: Cone) -> Bool {
       if rules.is_in_grid(grid, at) and @rows[at.y][at.x] <= bench { is_safe(self, grid, cone, at) }
     }
 
-    floor_depth = u8(bench + 1)
-    if not @rows.any(row => row.has(floor_depth)) { continue }
+    if not @clears_floors(grid, cone, bench) { return false }
+  }
 
-    footprint = cone.footprint(grid, bench)
-    for y in 0..grid.length {
-      for x in 0..grid.width {
-        if @rows[y][x] != floor_depth { continue }
-        floor = Position { x, y, bench }
-        if not @clears_cone(grid, footprint, floor) { return false }
-        proof column_is_safe(self, grid, cone, floor)
+  true
+}
+
+// Checks the columns whose deepest dug block is on this bench.
+fn Outline.clears_floors(self, grid: Grid, cone: Cone, bench: Coordinate) -> Bool {
+  proved require rules.has_shape_of(self, grid)
+  claim if result {
+    every at: Position {
+      if rules.is_in_grid(grid, at) and @rows[at.y][at.x] == bench + 1 {
+        is_safe(self, grid, cone, at)
       }
+    }
+  }
+
+  floor_depth = u8(bench + 1)
+  if not @rows.any(row => row.has(floor_depth)) { return true }
+
+  footprint = cone.footprint(grid, bench)
+  for y in 0..grid.length {
+    invariant every at: Position {
+      if rules.is_in_grid(grid, at) and at.y < y and @rows[at.y][at.x] == floor_depth {
+        is_safe(self, grid, cone, at)
+      }
+    }
+
+    for x in 0..grid.width {
+      invariant every at: Position {
+        if at.y == y and at.x < x and @rows[at.y][at.x] == floor_depth {
+          is_safe(self, grid, cone, at)
+        }
+      }
+
+      if @rows[y][x] != floor_depth { continue }
+      floor = Position { x, y, bench }
+      if not @clears_cone(grid, footprint, floor) { return false }
+      proof column_is_safe(self, grid, cone, footprint, floor)
     }
   }
 
@@ -58,16 +86,42 @@ pub fn Outline.is_stable(self, grid: Grid, cone: Cone) -> Bool {
 }
 
 fn Outline.clears_cone(self, grid: Grid, footprint: Footprint, lower: Position) -> Bool {
+  proved require rules.has_shape_of(self, grid), footprint.is_rectangle()
+  claim if result {
+    every y in 0..grid.length {
+      every x in 0..grid.width { is_cleared(self, footprint, lower, x, y) }
+    }
+  }
+
   (left, bottom) = (lower.x - footprint.west, lower.y - footprint.south)
   (from, to) = (max(left, 0), min(lower.x + footprint.east + 1, grid.width))
   for y in max(bottom, 0)..min(lower.y + footprint.north + 1, grid.length) {
-    (dug, needed) = (@rows[y][from..to], footprint.depths[y - bottom][from - left..to - left])
+    invariant every done in 0..min(y, grid.length) {
+      every x in 0..grid.width { is_cleared(self, footprint, lower, x, done) }
+    }
 
-    // With no way out of it, this loop compares many columns at a time.
-    var shortfall: u8 = 0
-    for i in 0..to - from { shortfall = max(shortfall, needed[i].saturating_sub(dug[i])) }
-    if shortfall > 0 { return false }
+    needed = footprint.depths[y - bottom][from - left..to - left]
+    if not is_as_deep(@rows[y][from..to], needed) { return false }
   }
 
   true
+}
+
+fn is_as_deep(dug: [Depth], needed: [u8]) -> Bool {
+  require dug.size == needed.size
+  claim if result {
+    every i in 0..dug.size { needed[i] <= dug[i] }
+  }
+
+  // With no way out of it, this loop compares many columns at a time.
+  var shortfall: u8 = 0
+  for i in 0..dug.size {
+    invariant if shortfall == 0 {
+      every j in 0..i { needed[j] <= dug[j] }
+    }
+
+    shortfall = max(shortfall, needed[i].saturating_sub(dug[i]))
+  }
+
+  shortfall == 0
 }

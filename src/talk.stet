@@ -5,6 +5,7 @@ import tasks
 import server/listener { Connection }
 import ./model { Block, Header, Model, Price, Upload, Wall }
 import ./protocol { BadLine, max_line_size }
+import ./rules
 import ./study { Answer, Study, TooManyCalls }
 import ./wire
 
@@ -134,7 +135,17 @@ fn receive_model(edit connection: Connection, edit input: Input) -> Model {
     match protocol.parse_upload_line(line) {
       :block(block) => upload.add(block) catch reason { fail protocol.misplaced(reason) }
       :wall(wall) => upload.add_wall(wall) catch reason { fail protocol.misplaced_wall(reason) }
-      :end => return upload.finish()
+      :end => {
+        model = upload.finish()
+        proof upload_says_model(
+          lines_read(connection),
+          upload.header,
+          upload.given,
+          upload.walls,
+          model,
+        )
+        return model
+      }
     }
   }
 }

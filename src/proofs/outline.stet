@@ -9,11 +9,57 @@ spec fn is_safe(outline: Outline, grid: Grid, cone: Cone, at: Position) -> Bool 
   }
 }
 
-proof fn column_is_safe(outline: Outline, grid: Grid, cone: Cone, floor: Position) {
-  require floor.bench < cone.spreads.size, rules.is_uncovered(grid, cone, outline, floor)
+// The column is as deep as the footprint needs it to be.
+spec fn is_cleared(
+  outline: Outline,
+  footprint: Footprint,
+  lower: Position,
+  x: Int,
+  y: Int,
+) -> Bool {
+  (dx, dy) = (x - lower.x, y - lower.y)
+  not (-footprint.west <= dx <= footprint.east and -footprint.south <= dy <= footprint.north)
+    or footprint.depths[footprint.south + dy][footprint.west + dx] <= outline.rows[y][x]
+}
+
+proof fn column_is_safe(
+  outline: Outline,
+  grid: Grid,
+  walls: Cone,
+  footprint: Footprint,
+  floor: Position,
+) {
+  require floor.bench < walls.spreads.size, floor.x < grid.width, floor.y < grid.length
+  require rules.has_shape_of(outline, grid), footprint.holds_cone(walls, grid, floor.bench)
+  require every y in 0..grid.length {
+    every x in 0..grid.width { is_cleared(outline, footprint, floor, x, y) }
+  }
+
   claim every at: Position {
     if at.x == floor.x and at.y == floor.y and at.bench <= floor.bench {
-      rules.is_uncovered(grid, cone, outline, at)
+      rules.is_uncovered(grid, walls, outline, at)
     }
+  } by {
+    prove every upper: Position {
+      if rules.is_in_cone(walls, at, upper) { rules.is_in_cone(walls, floor, upper) }
+    } by {
+      cone.widens(
+        walls,
+        upper.bench,
+        upper.bench,
+        at.bench,
+        floor.bench,
+        upper.x - at.x,
+        upper.y - at.y,
+      )
+    }
+  }
+
+  prove every upper: Position {
+    if rules.is_in_grid(grid, upper) and rules.is_in_cone(walls, floor, upper) {
+      rules.is_inside(outline, upper)
+    }
+  } by {
+    prove is_cleared(outline, footprint, floor, upper.x, upper.y)
   }
 }

@@ -20,6 +20,33 @@ spec fn says_upload(lines: [Text], header: Header, given: [Block], walls: [Wall]
     and walls.all(wall => rest.any(line => wire.says_wall(line, wall)))
 }
 
+proof fn upload_says_model(
+  lines: [Text],
+  header: Header,
+  given: [Block],
+  walls: [Wall],
+  model: Model,
+) {
+  require rules.is_model_of(model, header, given, walls)
+  claim if lines.size >= 2
+      and says_upload(lines[..lines.size - 1], header, given, walls)
+      and wire.says_end(lines[lines.size - 1]) {
+    wire.says_model(lines, model)
+  } by {
+    middle = lines[1..lines.size - 1]
+    prove lines[..lines.size - 1][1..] == middle
+    prove every bench in 0..model.cone.spreads.size {
+      every wall in walls {
+        every line in middle {
+          if rules.covers(wall, bench) and wire.says_wall(line, wall) {
+            wire.says_wall_at(line, bench)
+          }
+        }
+      }
+    }
+  }
+}
+
 proof fn one_more_line(before: [u8], line: [u8], had_crlf: Bool) {
   decreases before.size
   claim if wire.is_whole_lines(before)

@@ -1,0 +1,67 @@
+// Why a cone only widens, as it rises and as its block gets deeper.
+part of cone
+
+proof fn term_grows(x: Int, y: Int, a: Int, b: Int, wider: Int) {
+  require x >= 0, b >= 0, 0 < a <= wider, x * b + y * a <= a * b
+  claim x * b + y * wider <= wider * b
+
+  prove y <= b
+  prove a * (b - y) <= wider * (b - y)
+}
+
+proof fn ellipse_grows(dx: Int, dy: Int, a: Int, b: Int, wider_a: Int, wider_b: Int) {
+  require 0 < a <= wider_a, 0 < b <= wider_b, rules.is_in_ellipse(dx, dy, a, b)
+  claim rules.is_in_ellipse(dx, dy, wider_a, wider_b)
+
+  (x, y) = (10_000 * dx * dx, 10_000 * dy * dy)
+  term_grows(x, y, a * a, b * b, wider_a * wider_a)
+  term_grows(y, x, b * b, wider_a * wider_a, wider_b * wider_b)
+}
+
+proof fn offset_is_within_radius(offset: Int, other: Int, a: Int, b: Int) {
+  require a > 0, b > 0, rules.is_in_ellipse(offset, other, a, b)
+  claim -a <= 100 * offset <= a
+
+  prove 10_000 * offset * offset * (b * b) <= a * a * (b * b)
+  prove 10_000 * offset * offset <= a * a
+}
+
+proof fn setback_grows(cone: Cone, side: Direction, top: Int, upper: Int, lower: Int, floor: Int) {
+  require 0 <= top <= upper < lower <= floor < cone.spreads.size
+  claim 0
+    < rules.setback(cone.spreads, side, upper, lower)
+    <= rules.setback(cone.spreads, side, top, floor)
+}
+
+pub proof fn widens(cone: Cone, top: Int, upper: Int, lower: Int, floor: Int, dx: Int, dy: Int) {
+  require 0 <= top <= upper, lower <= floor < cone.spreads.size
+  require rules.reaches(cone, lower, upper, dx, dy)
+  claim rules.reaches(cone, floor, top, dx, dy)
+
+  (x_side, y_side) = (rules.east_or_west(dx), rules.north_or_south(dy))
+  setback_grows(cone, x_side, top, upper, lower, floor)
+  setback_grows(cone, y_side, top, upper, lower, floor)
+  ellipse_grows(
+    dx,
+    dy,
+    rules.setback(cone.spreads, x_side, upper, lower),
+    rules.setback(cone.spreads, y_side, upper, lower),
+    rules.setback(cone.spreads, x_side, top, floor),
+    rules.setback(cone.spreads, y_side, top, floor),
+  )
+}
+
+proof fn is_within_setbacks(cone: Cone, lower: Int, upper: Int, dx: Int, dy: Int) {
+  require 0 <= upper, lower < cone.spreads.size, rules.reaches(cone, lower, upper, dx, dy)
+  claim 100 * dx.abs() <= rules.setback(cone.spreads, rules.east_or_west(dx), 0, lower)
+  claim 100 * dy.abs() <= rules.setback(cone.spreads, rules.north_or_south(dy), 0, lower)
+
+  (x_side, y_side) = (rules.east_or_west(dx), rules.north_or_south(dy))
+  (a, b) =
+    (rules.setback(cone.spreads, x_side, 0, lower), rules.setback(cone.spreads, y_side, 0, lower))
+  widens(cone, 0, upper, lower, lower, dx, dy)
+  setback_grows(cone, x_side, 0, 0, lower, lower)
+  setback_grows(cone, y_side, 0, 0, lower, lower)
+  offset_is_within_radius(dx, dy, a, b)
+  offset_is_within_radius(dy, dx, b, a)
+}
