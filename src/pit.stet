@@ -1,6 +1,7 @@
 // A finished pit. Nothing that a search says is trusted: the only way to make a Pit is to check the
 // search's flow, which is far simpler than finding it.
 import ./bounds { Bounds }
+import ./cone
 import ./forest { Payment }
 import ./grid { Position }
 import ./model { Model, Money, Price, max_cost, max_metal, max_price, max_tonnes }
@@ -51,6 +52,21 @@ pub proof fn a_price_has_one_pit(model: Model, a: Pit, b: Pit) {
 
   pits_are_nested(model, a, b)
   pits_are_nested(model, b, a)
+}
+
+// Making walls flatter never makes the pit at any price worth more.
+pub proof fn flatter_walls_never_gain(steep: Model, flat: Model, before: Pit, after: Pit) {
+  require flat.blocks == steep.blocks,
+    flat.costs == steep.costs,
+    rules.is_as_flat(flat.cone, steep.cone)
+  require before.is_right_for(steep), after.is_right_for(flat), before.price == after.price
+  claim after.value <= before.value
+
+  // The steeper walls would have allowed the same pit.
+  dug = rules.dug_by(flat, after.outline)
+  cone.flatter_is_wider(flat.cone, steep.cone)
+  prove rules.can_be_dug(steep, dug)
+  prove rules.cents_in(steep, after.price, dug) == rules.cents_in(flat, after.price, dug)
 }
 
 // Nobody is told to dig at a loss, or for nothing.

@@ -87,6 +87,15 @@ pub spec fn is_in_cone(cone: Cone, lower: Position, upper: Position) -> Bool {
   reaches(cone, lower.bench, upper.bench, upper.x - lower.x, upper.y - lower.y)
 }
 
+// No side of `flat` is steeper than that of `steep`, on any bench.
+pub spec fn is_as_flat(flat: Cone, steep: Cone) -> Bool {
+  flat.spreads.size == steep.spreads.size and every bench, spreads in steep.spreads {
+    every side: Direction {
+      hundredths_toward(spreads, side) <= hundredths_toward(flat.spreads[bench], side)
+    }
+  }
+}
+
 // The outline has a depth for each column, and none is below the model's floor.
 pub spec fn has_shape_of(outline: Outline, grid: Grid) -> Bool {
   outline.rows.size == grid.length and every row in outline.rows {

@@ -1,4 +1,4 @@
-// Why a cone only widens, as it rises and as its block gets deeper.
+// Why a cone only widens, as it rises, as its block gets deeper and as its walls get flatter.
 part of cone
 
 proof fn term_grows(x: Int, y: Int, a: Int, b: Int, wider: Int) {
@@ -64,4 +64,37 @@ proof fn is_within_setbacks(cone: Cone, lower: Int, upper: Int, dx: Int, dy: Int
   setback_grows(cone, y_side, 0, 0, lower, lower)
   offset_is_within_radius(dx, dy, a, b)
   offset_is_within_radius(dy, dx, b, a)
+}
+
+proof fn flatter_steps_back_more(flat: Cone, steep: Cone, side: Direction, upper: Int, lower: Int) {
+  require rules.is_as_flat(flat, steep), 0 <= upper <= lower < steep.spreads.size
+  decreases lower - upper
+  claim rules.setback(steep.spreads, side, upper, lower)
+    <= rules.setback(flat.spreads, side, upper, lower)
+
+  if upper < lower { flatter_steps_back_more(flat, steep, side, upper, lower - 1) }
+}
+
+pub proof fn flatter_is_wider(flat: Cone, steep: Cone) {
+  require rules.is_as_flat(flat, steep)
+  claim every lower: Position, upper: Position {
+    if lower.bench < steep.spreads.size and rules.is_in_cone(steep, lower, upper) {
+      rules.is_in_cone(flat, lower, upper)
+    }
+  } by {
+    (dx, dy, top, floor) = (upper.x - lower.x, upper.y - lower.y, upper.bench, lower.bench)
+    (x_side, y_side) = (rules.east_or_west(dx), rules.north_or_south(dy))
+    setback_grows(steep, x_side, top, top, floor, floor)
+    setback_grows(steep, y_side, top, top, floor, floor)
+    flatter_steps_back_more(flat, steep, x_side, top, floor)
+    flatter_steps_back_more(flat, steep, y_side, top, floor)
+    ellipse_grows(
+      dx,
+      dy,
+      rules.setback(steep.spreads, x_side, top, floor),
+      rules.setback(steep.spreads, y_side, top, floor),
+      rules.setback(flat.spreads, x_side, top, floor),
+      rules.setback(flat.spreads, y_side, top, floor),
+    )
+  }
 }
