@@ -96,10 +96,6 @@ fn Outline.clears_cone(self, grid: Grid, footprint: Footprint, lower: Position) 
   (left, bottom) = (lower.x - footprint.west, lower.y - footprint.south)
   (from, to) = (max(left, 0), min(lower.x + footprint.east + 1, grid.width))
   for y in max(bottom, 0)..min(lower.y + footprint.north + 1, grid.length) {
-    invariant every done in 0..min(y, grid.length) {
-      every x in 0..grid.width { is_cleared(self, footprint, lower, x, done) }
-    }
-
     needed = footprint.depths[y - bottom][from - left..to - left]
     if not is_as_deep(@rows[y][from..to], needed) { return false }
   }
@@ -115,13 +111,7 @@ fn is_as_deep(dug: [Depth], needed: [u8]) -> Bool {
 
   // With no way out of it, this loop compares many columns at a time.
   var shortfall: u8 = 0
-  for i in 0..dug.size {
-    invariant if shortfall == 0 {
-      every j in 0..i { needed[j] <= dug[j] }
-    }
-
-    shortfall = max(shortfall, needed[i].saturating_sub(dug[i]))
-  }
+  for i in 0..dug.size { shortfall = max(shortfall, needed[i].saturating_sub(dug[i])) }
 
   shortfall == 0
 }

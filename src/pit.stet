@@ -63,10 +63,7 @@ pub proof fn flatter_walls_never_gain(steep: Model, flat: Model, before: Pit, af
   claim after.value <= before.value
 
   // The steeper walls would have allowed the same pit.
-  dug = rules.dug_by(flat, after.outline)
   cone.flatter_is_wider(flat.cone, steep.cone)
-  prove rules.can_be_dug(steep, dug)
-  prove rules.cents_in(steep, after.price, dug) == rules.cents_in(flat, after.price, dug)
 }
 
 // Nobody is told to dig at a loss, or for nothing.

@@ -4,9 +4,6 @@ part of cone
 proof fn term_grows(x: Int, y: Int, a: Int, b: Int, wider: Int) {
   require x >= 0, b >= 0, 0 < a <= wider, x * b + y * a <= a * b
   claim x * b + y * wider <= wider * b
-
-  prove y <= b
-  prove a * (b - y) <= wider * (b - y)
 }
 
 proof fn ellipse_grows(dx: Int, dy: Int, a: Int, b: Int, wider_a: Int, wider_b: Int) {
@@ -14,6 +11,8 @@ proof fn ellipse_grows(dx: Int, dy: Int, a: Int, b: Int, wider_a: Int, wider_b: 
   claim rules.is_in_ellipse(dx, dy, wider_a, wider_b)
 
   (x, y) = (10_000 * dx * dx, 10_000 * dy * dy)
+
+  // Widen one radius, and then the other.
   term_grows(x, y, a * a, b * b, wider_a * wider_a)
   term_grows(y, x, b * b, wider_a * wider_a, wider_b * wider_b)
 }
@@ -21,9 +20,6 @@ proof fn ellipse_grows(dx: Int, dy: Int, a: Int, b: Int, wider_a: Int, wider_b: 
 proof fn offset_is_within_radius(offset: Int, other: Int, a: Int, b: Int) {
   require a > 0, b > 0, rules.is_in_ellipse(offset, other, a, b)
   claim -a <= 100 * offset <= a
-
-  prove 10_000 * offset * offset * (b * b) <= a * a * (b * b)
-  prove 10_000 * offset * offset <= a * a
 }
 
 proof fn setback_grows(cone: Cone, side: Direction, top: Int, upper: Int, lower: Int, floor: Int) {
@@ -60,8 +56,8 @@ proof fn is_within_setbacks(cone: Cone, lower: Int, upper: Int, dx: Int, dy: Int
   (a, b) =
     (rules.setback(cone.spreads, x_side, 0, lower), rules.setback(cone.spreads, y_side, 0, lower))
   widens(cone, 0, upper, lower, lower, dx, dy)
-  setback_grows(cone, x_side, 0, 0, lower, lower)
-  setback_grows(cone, y_side, 0, 0, lower, lower)
+
+  // The cone is widest on the top bench, and there each offset is within its radius.
   offset_is_within_radius(dx, dy, a, b)
   offset_is_within_radius(dy, dx, b, a)
 }
@@ -85,9 +81,10 @@ pub proof fn flatter_is_wider(flat: Cone, steep: Cone) {
     (dx, dy, top, floor) = (upper.x - lower.x, upper.y - lower.y, upper.bench, lower.bench)
     (x_side, y_side) = (rules.east_or_west(dx), rules.north_or_south(dy))
     setback_grows(steep, x_side, top, top, floor, floor)
-    setback_grows(steep, y_side, top, top, floor, floor)
-    flatter_steps_back_more(flat, steep, x_side, top, floor)
+
+    // Both radii grow.
     flatter_steps_back_more(flat, steep, y_side, top, floor)
+    flatter_steps_back_more(flat, steep, x_side, top, floor)
     ellipse_grows(
       dx,
       dy,

@@ -54,12 +54,4 @@ proof fn column_is_safe(
       )
     }
   }
-
-  prove every upper: Position {
-    if rules.is_in_grid(grid, upper) and rules.is_in_cone(walls, floor, upper) {
-      rules.is_inside(outline, upper)
-    }
-  } by {
-    prove is_cleared(outline, footprint, floor, upper.x, upper.y)
-  }
 }

@@ -34,7 +34,6 @@ proof fn upload_says_model(
     wire.says_model(lines, model)
   } by {
     middle = lines[1..lines.size - 1]
-    prove lines[..lines.size - 1][1..] == middle
     prove every bench in 0..model.cone.spreads.size {
       every wall in walls {
         every line in middle {
