@@ -17,17 +17,11 @@ None.
 9. No walls that are allowed overflow a number, or run my connection out of memory.
 
 ## Other rules
-- A `wall` line gives the spread of each side of the pit on a range of benches. Other benches have
-  the `model` line's spread all round. A cone's outline on a higher bench is four quarters of
-  ellipses, edge included, whose radii add up the spreads from that bench to the one above the block.
-- A `wall` line is a bad line if its benches are backward, outside the model or already have a wall.
-- Ground outside the model is ignored, so a pit that touches a side has no wall there.
-- A block is milled or dumped, whichever pays.
-- A call has no time limit, and there's no quota or eviction, since the server is for one trusted team.
 - A client may close its sending side after its last call, and still gets every answer.
 - A client's searches stop once its connection is reset. An ordinary close looks like closing just the
   sending side, so they then go on until the next answer or TCP keepalive shows that it's gone.
 - A client that closes without having sent anything gets no reply.
+- A `wall` line that's misspelled gets the error for an unknown line, which gives each line's form.
 - A price that's asked twice is answered twice, and counts twice toward the connection's calls.
 - A line may end in LF or CR LF, and has at most 256 bytes. A blank line is a bad line.
 - Words are separated by any spaces or tabs. A number may have a sign and leading zeros. A price, a
@@ -36,5 +30,3 @@ None.
   line or an upload is told that it was idle, once its open calls are answered, and is disconnected.
 - A full server may give a newcomer the place of a client that hasn't sent its first line within 5 s.
 - A client that holds up its answers, by reading none of them for a minute, is reset.
-- A shutdown gives open calls about three seconds. A connection that still has some is then reset,
-  so that it can't be taken for one that was answered in full.

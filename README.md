@@ -30,20 +30,40 @@ Here bash sends a cross-section five blocks wide and two deep, with two blocks o
 
 At 30.00 the second block of ore only breaks even, so the smaller pit wins.
 
+Walls can differ by direction and by depth. This line, anywhere between `model` and `end`, makes the
+east wall twice as flat on the top bench:
+
+    wall 0 0 north 1 east 2 south 1 west 1
+
+The first block of ore then has to uncover the second, which becomes worth digging at 30.00:
+
+    pit 30.00 tonnes 600 value 800.00 searched 10
+    1 2 2 1 1
+
 ## The protocol
 A connection sends one model, and then its calls. Everything is lines of text. There's no sign-in
 or encryption, and nothing is saved: a model belongs to its connection, and goes when that closes.
 
 | The client sends | Meaning |
 |-|-|
-| `model WIDTH LENGTH BENCHES spread S mining M milling P` | The model's size in blocks: up to 250 on a side, and 250,000 in all. The pit's wall steps back S block widths for each bench, from 0.01 to 4, so 1 is 45° if blocks are cubes. M and P are costs for a tonne, up to 10,000. |
+| `model WIDTH LENGTH BENCHES spread S mining M milling P` | The model's size in blocks: up to 250 on a side, and 250,000 in all. The pit's wall steps back S block widths for each bench, from 0.01 to 4, so 1 is 45° if blocks are cubes. That holds all round, on each bench that no `wall` line covers. M and P are costs for a tonne, up to 10,000. |
 | `block X Y BENCH TONNES METAL` | One block, in any order. Coordinates start at 0, and bench 0 is the top. Tonnes and recoverable metal are whole numbers up to 1,000,000. A block that's left out is air. |
+| `wall FIRST LAST north N east E south S west W` | The spread of each side of the pit on benches FIRST to LAST, both included, from 0.01 to 4. East is rising X and north is rising Y. Walls may come in any order among the blocks. FIRST can't be greater than LAST, both have to be in the model, and no bench may be covered twice. |
 | `end` | Ends the upload. The server replies `ready BLOCKS`. |
 | `price PRICE` | Opens a call, at a price of up to 100,000 for a unit of metal. There's no need to wait for one call before opening the next. A connection may open 500. |
 
-Prices, costs and the spread have up to two decimal places, and nothing is ever rounded. A block is
-worth `max(METAL × PRICE − TONNES × P, 0) − TONNES × M`. Digging it means digging every block whose
-center is n benches higher and at most n × S widths to the side, for any n.
+Prices, costs and spreads have up to two decimal places, and nothing is ever rounded. A block is
+milled or dumped, whichever pays, so it's worth `max(METAL × PRICE − TONNES × P, 0) − TONNES × M`.
+
+Digging a block means digging its cone. Take another block on a higher bench, DX widths east or west
+of it and DY north or south. Add up the spreads from that bench down to the one just above the lower
+block: A for the east or west side, whichever the higher block lies toward, and B for its north or
+south side. It's in the cone if `(DX / A)² + (DY / B)² ≤ 1`, so the cone's outline on each bench is
+four quarters of ellipses, edge included. Air follows the same rule as rock, and every block that's
+dug has its own cone dug too, even where that reaches beyond the cone that it was in.
+
+Ground outside the model is ignored, so a single row of blocks works as a cross-section. A pit that
+touches a side has no wall there, and its model should be made wider.
 
 Calls are answered as they finish, each by `pit PRICE tonnes T value V searched N` and then its
 outline. That's a line for each Y, which gives the number of benches dug at each X, air included. N
@@ -53,9 +73,17 @@ them.
 A bad line gets `error line NUMBER: WHY` once the open calls are answered, and closes the
 connection. So does input that's cut short, by ending partway through a line or before the upload's
 `end`. Every line needs its newline, even the last, since `price 2` could be the start of `price 25`.
-Ten idle minutes, a full server or a shutdown gets `error WHY`.
+Ten idle minutes or a full server gets `error WHY`.
+
+A shutdown gives open calls about three seconds. A connection whose calls are then cut off is reset,
+with no error line, so that it can't be taken for one that was answered in full. Any other gets
+`error WHY`, unless it has already closed its sending side.
+
+A call has no time limit. There's no quota or eviction either, since the server is for one trusted
+team. Each connection is allowed the memory of the largest model, so 24 GB holds 75 of them.
 
 ## How it works
+- src/cone.stet says what's in a block's cone, and finds the steps from each bench that a search needs.
 - src/search.stet, src/forest.stet and src/root_queues.stet find a maximum flow by Hochbaum's
   pseudoflow algorithm.
 - src/study.stet runs four searches at a time, in rounds. Between rounds it narrows each to the
@@ -70,22 +98,31 @@ connection of its own. 500 prices on scattered ore at the widest spread took 35 
 tried took over a minute for one price: 31 × 32 × 250 blocks at a spread of 0.7, with a grade that
 rises evenly from side to side. The most memory that a connection took was about 175 MB.
 
+With three `wall` lines, 40 prices for an ore body in 250,000 blocks took 1 s. The slowest walls tried
+have spreads of 0.99 north and south, and nearly 4 east and west. They made that 6 s, and eight prices
+on scattered ore in 50 × 50 × 100 blocks took 97 s. On 250 benches, accepting the model then takes
+about a second, during which other connections wait.
+
 ## What's proved, and what's tested
 **Checked on every call, by a check that's proved.** The search itself isn't proved. But any pit that
 passes the check, however it was narrowed, is proved to keep these rules:
-- Every block in the cone above a dug block is dug.
+- Every block in a dug block's cone is dug, by the model's walls.
 - No set of blocks that could be dug is worth more, or is worth the same with fewer blocks.
 - It contains the pit of every lower price, and it's the only possible answer for its own.
+- It's worth at least as much as the pit for the same blocks, costs and price under flatter walls.
 - It makes a profit, unless it's empty.
 
 If a pit failed the check, its connection would be dropped and the fault logged.
 
 **Proved.**
 - A model that's accepted is the one that the uploaded bytes describe, however they were split. It
-  has the header's size, spread and costs, and each block as it was sent, with air elsewhere.
+  has the header's size and costs, and each block as it was sent, with air elsewhere. Each wall is on
+  the benches that it names, in whatever order it came, and the others have the header's spread.
+- The test of whether a block is in a cone is exact, and can't overflow with any walls.
 - A line is read as the numbers that it spells. The parsers accept every valid line and no other, and
   never panic. A valid block is refused only if it's outside the model or was given before, and a
-  valid call only if it comes after the 500th.
+  valid call only if it comes after the 500th. A valid wall is refused just if it goes below the
+  model or shares a bench with an earlier one.
 - A pit's value and tonnage are the exact sums over the blocks inside its outline, and can't overflow.
 - Splitting a reply at its newlines and spaces gives back its pit's price, tonnage, value and depths.
 - Every pit that a connection sends keeps all these rules, for the model that this connection read.
@@ -104,12 +141,13 @@ a lost client or the end of a shutdown.
 
 **Only tested.**
 - That searches finish and pass the check. They're compared with trying every set of blocks, and with
-  the graph library's maximum flow.
+  the graph library's maximum flow, with and without walls.
 - That finished pits really do shrink the other searches.
 - That the limits on numbers and lines are as documented, and that a whole valid upload is accepted.
 - That the calls' bytes are cut into the right lines, however they were split.
 - That a lost client's place goes to the next, and that a search's memory is in proportion to its
   blocks.
+- That walls leave a connection enough memory. test/run.stet sends the costliest that were found.
 - Error messages and their line numbers, including those for input that's cut short at any byte.
 - The time limits: ten idle minutes, which don't run while a client waits for an answer, 30 s partway
   through a line or an upload, and a minute without reading. These use a simulated clock.

@@ -23,6 +23,7 @@ pub type Search {
   label_counts: List<Int> = [],
   roots: RootQueues,      // the roots that have a surplus
   lowest: Label = 0,      // No root with a surplus has a lower label.
+  // Whatever its walls, no bench has more than 40,000 steps, one for each column within reach.
   next_steps: List<u16>,  // for each block, the first basic step that's untried at its label
   effort_left: Int = 0,
 }
