@@ -1,7 +1,9 @@
 # Notes
 
 ## Open questions
-None.
+- **Does "no eviction" cover a client that hasn't sent anything?** It's taken to be about clients with
+  models. As before, a full server may give a newcomer the place of one that hasn't sent its first
+  line within 5 s. The other choice is to keep that place for its ten idle minutes.
 
 ## Rules that must always hold
 1. No pit digs a block without digging every block in its cone, by the walls that I uploaded, in
@@ -28,5 +30,4 @@ None.
   cost or a spread may also have an exponent, or zeros past its second decimal place.
 - A client that's waiting for an answer isn't idle. One that's silent for 30 s partway through a
   line or an upload is told that it was idle, once its open calls are answered, and is disconnected.
-- A full server may give a newcomer the place of a client that hasn't sent its first line within 5 s.
 - A client that holds up its answers, by reading none of them for a minute, is reset.

@@ -80,7 +80,8 @@ with no error line, so that it can't be taken for one that was answered in full.
 `error WHY`, unless it has already closed its sending side.
 
 A call has no time limit. There's no quota or eviction either, since the server is for one trusted
-team. Each connection is allowed the memory of the largest model, so 24 GB holds 75 of them.
+team. Each connection is allowed the memory of the largest model, so 24 GB holds 75 of them. Only a
+client that hasn't sent its first line within 5 s can lose its place to a newcomer.
 
 ## How it works
 - src/cone.stet says what's in a block's cone, and finds the steps from each bench that a search needs.
