@@ -1,9 +1,12 @@
 # Notes
 
 ## Open questions
-- **Does "no eviction" cover a client that hasn't sent anything?** It's taken to be about clients with
-  models. As before, a full server may give a newcomer the place of one that hasn't sent its first
-  line within 5 s. The other choice is to keep that place for its ten idle minutes.
+- **May a pit's wall be steeper beside a kept column?** The ground there is to be dug "right up to its
+  edge", "wherever that pays". But a block below and beside kept rock can have that rock in its cone,
+  and digging it would break rule 1 or rule 10. Both rules are kept, so that block stays, however rich
+  it is: the pit's rim may touch the column, and its wall slopes away as usual. In a 3 × 1 × 2 model
+  of rock with spread 1, `keep 0 0` leaves the ore at 1 0 1 undug. The other choice is a sheer face
+  at the column's edge, `0 2 1`, which would need an exception to rule 1.
 
 ## Rules that must always hold
 1. No pit digs a block without digging every block in its cone, by the walls that I uploaded, in
@@ -17,13 +20,15 @@
 7. If my input is cut short, I'm told so, and the part of a line that arrived is never acted on.
 8. Making a wall flatter never makes the pit at any price worth more.
 9. No walls that are allowed overflow a number, or run my connection out of memory.
+10. No pit, at any price, digs rock in a column that I kept.
 
 ## Other rules
 - A client may close its sending side after its last call, and still gets every answer.
 - A client's searches stop once its connection is reset. An ordinary close looks like closing just the
   sending side, so they then go on until the next answer or TCP keepalive shows that it's gone.
 - A client that closes without having sent anything gets no reply.
-- A `wall` line that's misspelled gets the error for an unknown line, which gives each line's form.
+- A `wall` or `keep` line that's misspelled gets the error for an unknown line, which gives each
+  line's form.
 - A price that's asked twice is answered twice, and counts twice toward the connection's calls.
 - A line may end in LF or CR LF, and has at most 256 bytes. A blank line is a bad line.
 - Words are separated by any spaces or tabs. A number may have a sign and leading zeros. A price, a
