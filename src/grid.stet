@@ -9,6 +9,9 @@ pub type Coordinate = Int where 0 <= it < max_side
 // A bench is a level of the mine. Bench 0 is the top one.
 pub data Position { x: Coordinate, y: Coordinate, bench: Coordinate }
 
+// The positions at one X and Y, on every bench.
+pub data Column { x: Coordinate, y: Coordinate }
+
 pub data Grid { width: Side, length: Side, benches: Side }
   where width * length * benches <= max_blocks
 

@@ -3,7 +3,7 @@
 // The ranges here keep every value exact. The most that a pit can be worth is 2.5e18 cents, which
 // fits in a Money.
 import ./cone { Cone, Spread, Spreads, Step }
-import ./grid { Coordinate, Grid, Position }
+import ./grid { Column, Coordinate, Grid, Position }
 import ./rules
 
 pub const max_tonnes = 1_000_000
@@ -45,16 +45,21 @@ pub type Model {
   pub readonly costs: Costs,
   pub readonly blocks: List<Block>,      // one for each position, in the grid's order
   pub readonly steps: List<List<Step>>,  // the cone's basic steps from each bench
+  pub readonly kept_columns: ProofOnly<Set<Column>>,
+  pub readonly is_kept: List<Bool>,  // for each block, whether it's rock in a kept column
 }
   claim @cone.spreads.size == @grid.benches
   claim @blocks.size == @grid.block_count()
   claim every index, block in @blocks { @grid.has(block.at) and @grid.index_of(block.at) == index }
+  claim @is_kept.size == @blocks.size
+  claim every index, block in @blocks { @is_kept[index] == rules.is_kept(@kept_columns, block) }
 
-// A model whose blocks and walls are still arriving.
+// A model whose blocks, walls and kept columns are still arriving.
 pub type Upload {
   pub readonly header: Header,
   pub readonly given: ProofOnly<List<Block>> = proof_only([]),  // every block that's been accepted
   pub readonly walls: List<Wall> = [],
+  pub readonly kept_columns: Set<Column> = Set(),
   rocks: List<Rock?>,
 }
   claim @rocks.size == @header.grid.block_count()
@@ -73,15 +78,18 @@ pub type Upload {
 
 pub type Misplaced = outside_model | given_twice
 pub type MisplacedWall = below_model | overlapping
+pub data MisplacedColumn {}
 
 pub fn Upload.new(header: Header) -> Upload {
   claim result.header == header and result.given.is_empty() and result.walls.is_empty()
+  claim result.kept_columns.is_empty()
 
   Upload { header, rocks: List<Rock?>.filled(header.grid.block_count(), none) }
 }
 
 pub fn Upload.add(edit self, block: Block) {
   claim @header == old @header and @walls == old @walls
+  claim identical(@kept_columns, old @kept_columns)
   claim @given == if succeeds { old @given + [block] } else { old @given }
 
   // A block is refused for just these reasons.
@@ -97,6 +105,7 @@ pub fn Upload.add(edit self, block: Block) {
 
 pub fn Upload.add_wall(edit self, wall: Wall) {
   claim @header == old @header and @given == old @given
+  claim identical(@kept_columns, old @kept_columns)
   claim @walls == if succeeds { old @walls + [wall] } else { old @walls }
 
   // A wall is refused for just these reasons.
@@ -112,6 +121,20 @@ pub fn Upload.add_wall(edit self, wall: Wall) {
   @walls.push(wall)
 }
 
+// A column that's kept again takes no more memory, so there's no limit on how often it may be.
+pub fn Upload.keep(edit self, column: Column) {
+  claim @header == old @header and @given == old @given and @walls == old @walls
+  claim every other: Column {
+    @kept_columns.has(other) == ((old @kept_columns).has(other) or (succeeds and other == column))
+  }
+
+  // A column is refused for just this reason.
+  claim fails == not rules.has_column(@header.grid, column)
+
+  if column.x >= @header.grid.width or column.y >= @header.grid.length { fail MisplacedColumn {} }
+  @kept_columns.add(column)
+}
+
 // A bench that no wall covers has the header's spread all round.
 fn Upload.spreads_at(self, bench: Size) -> Spreads {
   @walls.first_where(wall => wall.first <= bench <= wall.last)?.spreads
@@ -120,13 +143,17 @@ fn Upload.spreads_at(self, bench: Size) -> Spreads {
 
 // A block that wasn't given is air.
 pub fn Upload.finish(self) -> Model {
-  claim rules.is_model_of(result, @header, @given, @walls)
+  claim rules.is_model_of(result, @header, @given, @walls, @kept_columns)
 
   Header { grid, spread, costs } = @header
   blocks = List.filled_by(grid.block_count(), index => Block {
     at: grid.position_of(index),
     rock: @rocks[index] else air,
   })
+
+  is_kept = blocks.map(
+    block => block.rock != air and @kept_columns.has(Column { x: block.at.x, y: block.at.y })
+  )
 
   cone = Cone(List.filled_by(grid.benches, bench => @spreads_at(bench)))
   model = Model {
@@ -136,6 +163,8 @@ pub fn Upload.finish(self) -> Model {
     costs,
     blocks,
     steps: cone.basic_steps(grid),
+    kept_columns: proof_only(@kept_columns),
+    is_kept,
   }
 
   proof each_position_has_one_block(model)

@@ -42,3 +42,19 @@ test "walls may come in any order, but not overlap, and other benches have the h
   expect upload.finish().cone.spreads
     == [plain, shallow.spreads, deep.spreads, deep.spreads, deep.spreads, plain]
 }
+
+test "just the rock in a kept column is kept, whether its blocks come before or after" {
+  var upload = Upload(Header { grid: Grid { width: 2, length: 1, benches: 4 }, spread: 1, costs })
+  east = Column { x: 1, y: 0 }
+  (is_kept_before, is_kept_after) = each((true, false), (false, true), (true, true))
+  if is_kept_before { upload.keep(east) }
+  upload.add(Block { at: Position { x: 0, y: 0, bench: 2 }, rock: Rock { tonnes: 1, metal: 1 } })
+  upload.add(Block { at: Position { x: 1, y: 0, bench: 1 }, rock: air })
+  upload.add(Block { at: Position { x: 1, y: 0, bench: 2 }, rock: Rock { tonnes: 1, metal: 0 } })
+  upload.add(Block { at: Position { x: 1, y: 0, bench: 3 }, rock: Rock { tonnes: 0, metal: 1 } })
+  if is_kept_after { upload.keep(east) }
+
+  expect upload.keep(Column { x: 2, y: 0 }) fails MisplacedColumn {}
+  expect upload.keep(Column { x: 0, y: 1 }) fails MisplacedColumn {}
+  expect upload.finish().is_kept == [false, false, false, false, false, true, false, true]
+}

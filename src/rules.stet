@@ -1,12 +1,16 @@
 // The rules of a pit, in the terms that claims use. None of this runs, and it calls none of the
 // code that it judges.
 import ./cone { Cone, Direction, Spread, Spreads }
-import ./grid { Grid, Position }
+import ./grid { Column, Grid, Position }
 import ./model { Block, Costs, Header, Model, Price, Rock, Wall }
 import ./outline { Outline }
 
 pub spec fn is_in_grid(grid: Grid, at: Position) -> Bool {
   at.x < grid.width and at.y < grid.length and at.bench < grid.benches
+}
+
+pub spec fn has_column(grid: Grid, column: Column) -> Bool {
+  column.x < grid.width and column.y < grid.length
 }
 
 // The model has one block at each position in its grid, and none anywhere else.
@@ -17,10 +21,17 @@ pub spec fn fills_its_grid(model: Model) -> Bool {
 }
 
 // The model holds each block as it was uploaded, with air elsewhere, and each wall likewise, with
-// the header's spread elsewhere.
-pub spec fn is_model_of(model: Model, header: Header, given: [Block], walls: [Wall]) -> Bool {
+// the header's spread elsewhere. It keeps just the columns that the upload did.
+pub spec fn is_model_of(
+  model: Model,
+  header: Header,
+  given: [Block],
+  walls: [Wall],
+  kept_columns: Set<Column>,
+) -> Bool {
   (model.grid, model.spread, model.costs) == (header.grid, header.spread, header.costs)
     and fills_its_grid(model)
+    and identical(model.kept_columns, kept_columns)
     and (every block in given { model.blocks.has(block) })
     and (every block in model.blocks { given.has(block) or is_air(block.rock) })
     and (every wall in walls { has_wall(model, wall) })
@@ -47,6 +58,11 @@ pub spec fn is_all_round(spreads: Spreads, spread: Spread) -> Bool {
 }
 
 pub spec fn is_air(rock: Rock) -> Bool { rock.tonnes == 0 and rock.metal == 0 }
+
+// Only rock is kept. The air in a kept column is like any other.
+pub spec fn is_kept(columns: Set<Column>, block: Block) -> Bool {
+  columns.has(Column { x: block.at.x, y: block.at.y }) and not is_air(block.rock)
+}
 
 pub spec fn hundredths_toward(spreads: Spreads, side: Direction) -> Int {
   match side {

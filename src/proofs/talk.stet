@@ -27,7 +27,7 @@ proof fn upload_says_model(
   walls: [Wall],
   model: Model,
 ) {
-  require rules.is_model_of(model, header, given, walls)
+  require rules.is_model_of(model, header, given, walls, model.kept_columns)
   claim if lines.size >= 2
       and says_upload(lines[..lines.size - 1], header, given, walls)
       and wire.says_end(lines[lines.size - 1]) {
