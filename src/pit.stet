@@ -84,7 +84,8 @@ pub data Proposal { outline: Outline, payments: List<Payment> }
 //
 // Any pit that digs a block also digs the blocks that it pays, so payments can't lower a pit's
 // score. If they leave no debt inside this pit and no surplus outside it, no other pit can beat it.
-// Blocks that the bounds decide only have to be on the side that the bounds say.
+// Blocks that the bounds decide only have to be on the side that the bounds say. Kept rock only
+// has to be outside: no pit can dig it, so it may be paid any amount.
 pub fn certify(model: Model, price: Price, bounds: Bounds, proposal: Proposal) -> Pit? {
   proved require bounds.hold_at(model, price)
   claim if result is some(pit) { pit.price == price and pit.is_right_for(model) }
@@ -96,6 +97,7 @@ pub fn certify(model: Model, price: Price, bounds: Bounds, proposal: Proposal) -
   for index, block in model.blocks {
     is_dug = outline.holds(block.at)
     is_settled = match bounds.verdict(block.at) {
+      _ if model.is_kept[index] => not is_dug
       some(verdict) => is_dug == verdict
       none => if is_dug { balances[index] >= 0 } else { balances[index] <= 0 }
     }

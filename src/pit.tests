@@ -1,14 +1,18 @@
-import ./grid { Grid }
+import ./grid { Column, Grid }
 import ./model { Block, Costs, Header, Rock, Upload, score_scale }
 
 // Blocks 0 to 3 are the top bench, and every block costs 1.00 to mine. Block 5 has a unit of metal,
 // and needs blocks 0, 1 and 2.
-fn section() -> Model {
+fn section(kept: [Column] = []) -> Model {
   grid = Grid { width: 4, length: 1, benches: 2 }
   var upload = Upload(Header { grid, spread: 1, costs: Costs { mining: 1, milling: 0 } })
   for index in 0..8 {
     rock = Rock { tonnes: 1, metal: Int(index == 5) }
     upload.add(Block { at: grid.position_of(index), rock }) catch _ { panic("it's added once") }
+  }
+
+  for column in kept {
+    upload.keep(column) catch _ { panic("it's in the grid") }
   }
 
   upload.finish()
@@ -20,9 +24,10 @@ fn check(
   depths: List<outline.Depth>,
   payments: [(Size, Size)],
   finished: [Pit] = [],
+  kept: [Column] = [],
 ) -> Pit? {
   amount = i128(100 * score_scale + 1)
-  certify(section(), price, Bounds(section(), price, finished), Proposal {
+  certify(section(kept), price, Bounds(section(kept), price, finished), Proposal {
     outline: Outline { rows: [depths] },
     payments: payments.map(((lower, upper)) => Payment { lower, upper, amount }),
   })
@@ -62,4 +67,13 @@ test "a block that another pit decides needs no payments, but has to be on the r
   expect check(9, [0, 0, 0, 0], [], [at_5]) is none
   expect check(4.5, [1, 2, 1, 1], stripping, [at_5]) is none
   expect check(4, [1, 2, 1, 0], stripping, [at_5]) is none
+}
+
+test "a pit that digs kept rock is refused, and only kept rock may be paid more than it costs" {
+  kept = [Column { x: 0, y: 0 }]
+  expect check(9, [1, 2, 1, 0], stripping, kept: kept) is none
+
+  all_to_block_0 = List<(Size, Size)>.filled(8, (5, 0))
+  expect check(9, [0, 0, 0, 0], all_to_block_0, kept: kept)?.value == 0
+  expect check(9, [0, 0, 0, 0], all_to_block_0, kept: [Column { x: 3, y: 0 }]) is none
 }

@@ -3,7 +3,7 @@
 import graph
 import random
 import ./cone { Spread, Spreads }
-import ./grid { Grid, Position }
+import ./grid { Column, Grid, Position }
 import ./model { Block, Costs, Header, Model, Price, Rock, Upload, Wall }
 
 pub type TinySide = Int where 1 <= it <= 3
@@ -24,10 +24,29 @@ pub fn add_walls(edit upload: Upload, walls: BenchWalls) {
   }
 }
 
-pub fn random_model(grid: Grid, spread: Spread, seed: u32, walls: BenchWalls = []) -> Model {
+// Runs a test with no kept columns, and then with a few, since many would leave little to dig.
+pub fn none_then_some_columns(grid: Grid, seed: u32) -> List<Column> {
+  var rng = random.new(~seed)
+  List.filled_by(each(0, 1 + rng.below(4)), _ => Column {
+    x: rng.below(grid.width),
+    y: rng.below(grid.length),
+  })
+}
+
+pub fn random_model(
+  grid: Grid,
+  spread: Spread,
+  seed: u32,
+  walls: BenchWalls = [],
+  kept: [Column] = [],
+) -> Model {
   var rng = random.new(seed)
   var upload = Upload(Header { grid, spread, costs: Costs { mining: 1, milling: 1 } })
   add_walls(edit upload, walls)
+  for column in kept {
+    upload.keep(column) catch _ { panic("each column is in the grid") }
+  }
+
   ore_odds = 1 + rng.below(12)
   for index in 0..grid.block_count() {
     metal = if rng.below(ore_odds) == 0 { rng.below(4) } else { 0 }
@@ -72,11 +91,20 @@ pub fn all_needs(model: Model) -> List<(Int, Int)> {
   pairs
 }
 
+fn stays_in_ground(block: Block, kept: [Column]) -> Bool {
+  block.rock.tonnes + block.rock.metal > 0
+    and kept.any(column => column.x == block.at.x and column.y == block.at.y)
+}
+
 // Tries every set of blocks, and says which blocks the best one digs.
-pub fn best_by_trying_all(model: Model, price: Price) -> List<Bool> {
+pub fn best_by_trying_all(model: Model, price: Price, kept: [Column]) -> List<Bool> {
   needs = all_needs(model)
+  var kept_bits = 0
+  for index, block in model.blocks { kept_bits |= Int(stays_in_ground(block, kept)) << index }
+
   var best = List.filled(model.blocks.size, false), best_rank = (0, 0)
   for bits in 0..1 << model.blocks.size {
+    if (bits & kept_bits) != 0 { continue }
     if needs.any(((lower, upper)) => ((bits >> lower) & 1) > ((bits >> upper) & 1)) { continue }
 
     dug = List.filled_by(model.blocks.size, index => ((bits >> index) & 1) == 1)
@@ -93,12 +121,17 @@ pub fn best_by_trying_all(model: Model, price: Price) -> List<Bool> {
 
 // Picard's network, solved by the graph library, whose capacities have only 32 bits. What the
 // source can still reach is the smallest of the best pits.
-pub fn best_by_library(model: Model, price: Price) -> List<Bool> {
+pub fn best_by_library(model: Model, price: Price, kept: [Column]) -> List<Bool> {
   (source, sink) = (model.blocks.size, model.blocks.size + 1)
   var edges = all_needs(model)
   var capacities = List.filled(edges.size, u32.max_value())
   for index, block in model.blocks {
-    cents = cents_of(model, block, price)
+    cents = if stays_in_ground(block, kept) {
+      -Int(u32.max_value())
+    } else {
+      cents_of(model, block, price)
+    }
+
     edges.push(if cents > 0 { (source, index) } else { (index, sink) })
     capacities.push(u32(cents.abs()))
   }

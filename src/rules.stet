@@ -171,6 +171,16 @@ pub spec fn tonnes_in(model: Model, dug: [Bool]) -> Int {
 pub spec fn blocks_in(model: Model, dug: [Bool]) -> Int { total(model.blocks.map(_ => 1), dug) }
 
 pub spec fn can_be_dug(model: Model, dug: [Bool]) -> Bool {
+  has_its_cones(model, dug) and leaves_kept_rock(model, dug)
+}
+
+pub spec fn leaves_kept_rock(model: Model, dug: [Bool]) -> Bool {
+  dug.size == model.blocks.size and every i, block in model.blocks {
+    if dug[i] { not is_kept(model.kept_columns, block) }
+  }
+}
+
+pub spec fn has_its_cones(model: Model, dug: [Bool]) -> Bool {
   dug.size == model.blocks.size and every i, lower in model.blocks {
     every j, upper in model.blocks {
       if dug[i] and is_in_cone(model.cone, lower.at, upper.at) { dug[j] }

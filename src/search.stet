@@ -5,7 +5,8 @@
 // pays toward it. When no surplus can reach a deficit, the trees with a surplus are the pit.
 import ./bounds { Bounds }
 import ./forest { Forest, NodeId, no_node }
-import ./model { Model, Price }
+import ./grid { max_blocks }
+import ./model { Model, Price, max_metal, max_price, score_scale }
 import ./pit { Proposal }
 import ./root_queues { RootQueues }
 
@@ -14,6 +15,10 @@ import ./root_queues { RootQueues }
 type Label = i32
 
 const decided: Label = -1  // the label of a block that the bounds have taken out of the search
+
+// Kept rock is a deficit that all the metal in the richest model couldn't pay off. So no pit takes
+// it, or any block that needs it.
+const kept_score = -i128(100 * max_price * max_metal) * max_blocks * score_scale
 
 pub type Search {
   pub readonly price: Price,
@@ -63,7 +68,12 @@ pub fn Search.narrow(edit self, model: Model, bounds: Bounds) {
 
 // Dropping a block can leave a deficit anywhere, so no label from before that can be relied on.
 fn Search.restart_labels(edit self, model: Model) {
-  @forest.reweigh(@undecided, node => model.score(node, @price))
+  @forest.reweigh(@undecided, node => if model.is_kept[node] {
+    kept_score
+  } else {
+    model.score(node, @price)
+  })
+
   for node in @undecided {
     @labels[node] = 0
     @next_steps[node] = 0

@@ -35,9 +35,11 @@ test "it finds the pit that trying every set of blocks does" (
     Grid { width: 2, length: 2, benches }
   }
 
-  model = random_model(grid, spread, seed, walls)
+  kept = reference.none_then_some_columns(grid, seed)
+  model = random_model(grid, spread, seed, walls, kept)
   price = Price(dollars)
-  expect dug_by(model, found_alone(model, price)) == reference.best_by_trying_all(model, price)
+  expect dug_by(model, found_alone(model, price))
+    == reference.best_by_trying_all(model, price, kept)
 }
 
 test "it finds the pit that the graph library does, however often it's stopped" (
@@ -50,10 +52,12 @@ test "it finds the pit that the graph library does, however often it's stopped" 
   dollars: SmallPrice,
   effort: u8,
 ) {
-  model = random_model(Grid { width, length, benches }, spread, seed, walls)
+  grid = Grid { width, length, benches }
+  kept = reference.none_then_some_columns(grid, seed)
+  model = random_model(grid, spread, seed, walls, kept)
   price = Price(dollars)
   expect dug_by(model, found_alone(model, price, Int(effort) + 1))
-    == reference.best_by_library(model, price)
+    == reference.best_by_library(model, price, kept)
 }
 
 test "narrowing a search at any point leaves just the blocks between two pits, and the same answer" (
@@ -65,7 +69,8 @@ test "narrowing a search at any point leaves just the blocks between two pits, a
   dollars: SmallPrice,
   others: List<(SmallPrice, u8)>,
 ) {
-  model = random_model(Grid { width, length: 5, benches }, spread, seed, walls)
+  grid = Grid { width, length: 5, benches }
+  model = random_model(grid, spread, seed, walls, reference.none_then_some_columns(grid, seed))
   price = Price(dollars)
   var finished = List<Pit>(), search = Search(model, price, Bounds(model, price, []))
   var inner_size = 0, outer_size = model.blocks.size
@@ -101,8 +106,10 @@ test "flatter walls never make a pit worth more" (
   dollars: SmallPrice,
 ) {
   grid = Grid { width, length: 5, benches }
-  steep = random_model(grid, 1, seed, pairs.map(((own, _)) => some(own)))
-  flat = random_model(grid, 1, seed, pairs.map(((own, other)) => some(flatter_of(own, other))))
+  kept = reference.none_then_some_columns(grid, seed)
+  steep = random_model(grid, 1, seed, pairs.map(((own, _)) => some(own)), kept)
+  flat =
+    random_model(grid, 1, seed, pairs.map(((own, other)) => some(flatter_of(own, other))), kept)
   expect found_alone(flat, Price(dollars)).value <= found_alone(steep, Price(dollars)).value
 }
 

@@ -23,7 +23,9 @@ test "however calls and rounds interleave, each call gets its own best pit, once
   seed: u32,
   actions: List<Action>,
 ) {
-  model = random_model(Grid { width, length: 3, benches }, spread, seed, walls)
+  grid = Grid { width, length: 3, benches }
+  kept = reference.none_then_some_columns(grid, seed)
+  model = random_model(grid, spread, seed, walls, kept)
   var study = Study(model), asked = List<Price>(), answers = List<Answer>()
   for action in actions {
     match action {
@@ -47,7 +49,7 @@ test "however calls and rounds interleave, each call gets its own best pit, once
 
   var at_lower_price = List<Block>()
   for pit in different {
-    is_dug = reference.best_by_library(model, pit.price)
+    is_dug = reference.best_by_library(model, pit.price, kept)
     expect model.blocks.map(block => pit.outline.holds(block.at)) == is_dug
 
     dug = model.blocks.filter(block => pit.outline.holds(block.at))
