@@ -5,7 +5,8 @@ import server/scenarios { checkpoint, close, send_sigterm, wait, write_bytes }
 import ./client { Client, Heard }
 
 const unknown_line =
-  "expected block X Y BENCH TONNES METAL, wall FIRST LAST north N east E south S west W, or end"
+  "expected block X Y BENCH TONNES METAL, wall FIRST LAST north N east E south S west W, "
+    + "keep X Y, or end"
 
 const header = "model 5 1 2 spread 1 mining 2 milling 8\n"
 
@@ -112,19 +113,14 @@ test "a pit may go down through all 250 benches" with scenarios {
   })
 }
 
-// Every block is a tonne that costs 1.00 to mine, and just the one at `ore` has a unit of metal.
-// The walls go before the blocks and after them.
-fn one_ore_block(
-  size: (Int, Int, Int),
-  ore: (Int, Int, Int),
-  before: Str,
-  after: Str = "",
-) -> Text {
+// Every block is a tonne that costs 1.00 to mine, and just those at `ore` have a unit of metal.
+// The other lines go before the blocks and after them.
+fn with_ore(size: (Int, Int, Int), ore: [(Int, Int, Int)], before: Str, after: Str = "") -> Text {
   (width, length, benches) = size
   var upload = "model {width} {length} {benches} spread 1 mining 1 milling 0\n{before}"
   for index in 0..width * length * benches {
     (x, y, bench) = (index % width, index / width % length, index / width / length)
-    upload.add("block {x} {y} {bench} 1 {Int((x, y, bench) == ore)}\n")
+    upload.add("block {x} {y} {bench} 1 {Int(ore.has((x, y, bench)))}\n")
   }
 
   upload + after + "end\n"
@@ -145,7 +141,7 @@ fn round_wall(benches: Str, spread: Str) -> Text {
 
 test "the east and west walls differ, and a tie still goes to the smaller pit" with scenarios {
   with_server(() => {
-    upload = one_ore_block((7, 1, 3), (2, 0, 2), "wall 0 2 north 1 east 2 south 1 west 0.5\n")
+    upload = with_ore((7, 1, 3), [(2, 0, 2)], "wall 0 2 north 1 east 2 south 1 west 0.5\n")
     expect pit_at(upload, "10") == "0 t, 0.00: 0 0 0 0 0 0 0"
     expect pit_at(upload, "10.01") == "10 t, 0.01: 0 1 3 2 2 1 1"
   })
@@ -156,21 +152,21 @@ test "walls differ by depth, in either order, and a bench that's left out has th
   with_server(() => {
     (deep, shallow) = (round_wall("2 3", "0.5"), round_wall("0 0", "2"))
     (before, after) = each((deep, shallow), (shallow, deep))
-    expect pit_at(one_ore_block((9, 1, 4), (4, 0, 3), before, after), "20")
+    expect pit_at(with_ore((9, 1, 4), [(4, 0, 3)], before, after), "20")
       == "12 t, 8.00: 0 1 1 2 4 2 1 1 0"
   })
 }
 
 test "the wall on a block's own bench doesn't widen its cone" with scenarios {
   with_server(() => {
-    upload = one_ore_block((9, 1, 4), (4, 0, 3), each(round_wall("3 3", "4"), ""))
+    upload = with_ore((9, 1, 4), [(4, 0, 3)], each(round_wall("3 3", "4"), ""))
     expect pit_at(upload, "20") == "16 t, 4.00: 0 1 2 3 4 3 2 1 0"
   })
 }
 
 test "a cone's outline is four quarters of ellipses" with scenarios {
   with_server(() => {
-    upload = one_ore_block((5, 4, 2), (1, 1, 1), "wall 0 0 north 2 east 3 south 1 west 1\n")
+    upload = with_ore((5, 4, 2), [(1, 1, 1)], "wall 0 0 north 2 east 3 south 1 west 1\n")
     expect pit_at(upload, "20") == "11 t, 9.00: 0 1 0 0 0 / 1 2 1 1 1 / 0 1 1 1 0 / 0 1 0 0 0"
   })
 }
@@ -184,7 +180,7 @@ test "a block that's exactly on an ellipse's edge is dug" with scenarios {
 
     walls = "wall 0 0 north 1 east 2.5 south 0.01 west 0.01\n"
       + "wall 1 1 north 0.25 east {east} south 0.01 west 0.01\n"
-    expect pit_at(one_ore_block((6, 2, 3), (0, 0, 2), walls), "20") == expected
+    expect pit_at(with_ore((6, 2, 3), [(0, 0, 2)], walls), "20") == expected
   })
 }
 
@@ -192,14 +188,14 @@ test "a dug block's cone is dug, even beyond the cone of the block that needed i
   with_server(() => {
     walls = "wall 0 0 north 3 east 0.01 south 0.01 west 0.01\n"
       + "wall 1 1 north 0.01 east 3 south 0.01 west 0.01\n"
-    expect pit_at(one_ore_block((4, 4, 3), (0, 0, 2), walls), "30")
+    expect pit_at(with_ore((4, 4, 3), [(0, 0, 2)], walls), "30")
       == "21 t, 9.00: 3 2 2 2 / 1 1 1 1 / 1 1 1 1 / 1 1 1 1"
   })
 }
 
 test "walls may meet, but not overlap, even with the same spreads" with scenarios {
   with_server(() => {
-    upload = one_ore_block((3, 3, 4), (0, 0, 0), round_wall("0 1", "1") + round_wall("1 3", "1"))
+    upload = with_ore((3, 3, 4), [(0, 0, 0)], round_wall("0 1", "1") + round_wall("1 3", "1"))
     reply = write_bytes("a", upload, 1s)
     expect reply.bytes().utf8_lossy()
       == "error line 3: an earlier wall covers one of these benches\n"
@@ -236,6 +232,102 @@ test "a wall outside the upload is refused, after the calls before it are answer
     wall = round_wall("0 1", "1")
     expect send_only(wall + section).starts_with("error line 1: expected model ")
     expect send_only(section + "price 30\n" + wall)
+      == "ready 10\n{small_pit(10)}error line 10: expected price PRICE\n"
+  })
+}
+
+test "ore at the surface is dug right up to a kept column" with scenarios {
+  with_server(() => {
+    upload = with_ore((5, 1, 1), [(1, 0, 0), (2, 0, 0), (3, 0, 0)], "keep 2 0\n")
+    expect send_only(upload) == "ready 5\n"
+    expect pit_at(upload, "10") == "2 t, 18.00: 0 1 0 1 0"
+    expect pit_at(upload.replace("keep 2 0\n", ""), "10") == "3 t, 27.00: 0 1 1 1 0"
+  })
+}
+
+test "buried ore is kept, whether that's asked before its block or after" with scenarios {
+  with_server(() => {
+    (before, after) = each(("keep 5 0\n", ""), ("", "keep 5 0\n"))
+    upload = with_ore((7, 1, 2), [(1, 0, 1), (5, 0, 1)], before, after)
+    expect pit_at(upload, "10") == "4 t, 6.00: 1 2 1 0 0 0 0"
+    expect pit_at(upload, "4") == "0 t, 0.00: 0 0 0 0 0 0 0"
+  })
+}
+
+test "a column is kept by its X and Y, may be kept again, and all may be kept" with scenarios {
+  with_server(() => {
+    ore = List.filled_by(6, index => (index % 3, index / 3, 0))
+    expect pit_at(with_ore((3, 2, 1), ore, "keep 2 0\nkeep 0 1\nkeep 2 0\n"), "10")
+      == "4 t, 36.00: 1 1 0 / 0 1 1"
+
+    keep_all = ore.map(((x, y, _)) => "keep {x} {y}\n").join("")
+    expect pit_at(with_ore((3, 2, 1), ore, keep_all), "10") == "0 t, 0.00: 0 0 0 / 0 0 0"
+  })
+}
+
+test "kept rock stays however rich it is, even if it has no tonnes" with scenarios {
+  with_server(() => {
+    upload = "model 3 1 1 spread 1 mining 1 milling 0\n"
+      + "block 0 0 0 1 1000000\nblock 1 0 0 1 1000000\nblock 2 0 0 0 1000000\n"
+      + "keep 0 0\nkeep 2 0\nend\n"
+    expect pit_at(upload, "100000") == "1 t, 99999999999.00: 0 1 0"
+  })
+}
+
+test "the air in a kept column is dug as usual, down to its first rock" with scenarios {
+  with_server(() => {
+    blocks = "block 1 0 0 1 0\nblock 2 0 0 1 0\nblock 1 0 1 1 1\nblock 2 0 1 1 0\n"
+    west = each("", "keep 0 0\n", "keep 0 0\nblock 0 0 0 0 0\n", "keep 0 0\nblock 0 0 1 1 1\n")
+    expect pit_at("model 3 1 2 spread 1 mining 1 milling 0\n{blocks}{west}end\n", "10")
+      == "3 t, 7.00: 1 2 1"
+  })
+}
+
+test "the wall slopes away from a kept column, and ore under that slope stays" with scenarios {
+  with_server(() => {
+    expect pit_at(with_ore((3, 1, 2), [(1, 0, 1)], "keep 0 0\n"), "100000") == "0 t, 0.00: 0 0 0"
+    expect pit_at(with_ore((4, 1, 2), [(1, 0, 1), (2, 0, 1)], "keep 0 0\n"), "10")
+      == "4 t, 6.00: 0 1 2 1"
+
+    // A steeper wall gets closer.
+    (before, after) =
+      each(("keep 0 0\n", round_wall("0 0", "0.5")), (round_wall("0 0", "0.5"), "keep 0 0\n"))
+    expect pit_at(with_ore((3, 1, 2), [(1, 0, 1)], before, after), "10") == "2 t, 8.00: 0 2 0"
+  })
+}
+
+test "ore stays if a block in its cone needs kept rock, even from beyond that cone" with scenarios {
+  with_server(() => {
+    walls = "wall 0 0 north 3 east 0.01 south 0.01 west 0.01\n"
+      + "wall 1 1 north 0.01 east 3 south 0.01 west 0.01\n"
+    expect pit_at(with_ore((4, 4, 3), [(0, 0, 2)], walls, "keep 3 3\n"), "100000")
+      == "0 t, 0.00: 0 0 0 0 / 0 0 0 0 / 0 0 0 0 / 0 0 0 0"
+  })
+}
+
+test "a bad keep line is refused with its number, and the connection is closed" with scenarios {
+  with_server(() => {
+    bad_coordinate = "a coordinate must be a whole number from 0 to 249"
+    for i, (line, error) in [
+      ("keep 3 0", "the column is outside the model"),
+      ("keep 0 2", "the column is outside the model"),
+      ("keep -1 0", bad_coordinate),
+      ("keep 0.5 0", bad_coordinate),
+      ("keep 1", unknown_line),
+      ("keep 1 1 0", unknown_line),
+    ] {
+      reply = write_bytes("client-{i}", "model 3 2 1 spread 1 mining 1 milling 0\n{line}\n", 1s)
+      expect reply.bytes().utf8_lossy() == "error line 2: {error}\n"
+      expect reply.is_closed()
+    }
+  })
+}
+
+test "a keep line outside the upload is refused, after the calls before it are answered"
+    with scenarios {
+  with_server(() => {
+    expect send_only("keep 1 0\n" + section).starts_with("error line 1: expected model ")
+    expect send_only(section + "price 30\nkeep 1 0\n")
       == "ready 10\n{small_pit(10)}error line 10: expected price PRICE\n"
   })
 }

@@ -1,6 +1,6 @@
 // The lines that clients send and receive. README.md describes them.
 import ./cone { Spread, Spreads, Widths }
-import ./grid { Coordinate, Grid, Position, Side }
+import ./grid { Column, Coordinate, Grid, Position, Side }
 import ./model { Block, Cost, Costs, Header, Metal, Model, Money, Price, Rock, Tonnes, Wall }
 import ./outline { Depth }
 import ./study { Answer }
@@ -33,7 +33,7 @@ pub fn parse_header(line: Str) -> Header {
 }
 
 // What may follow the header.
-pub type UploadLine = block(Block) | wall(Wall) | end
+pub type UploadLine = block(Block) | wall(Wall) | keep(Column) | end
 
 const wall_form = "wall FIRST LAST north N east E south S west W"
 
@@ -41,6 +41,7 @@ pub fn parse_upload_line(line: Str) -> UploadLine {
   claim never panics
   claim if succeeds and result is :block(block) { wire.says_block(line, block) }
   claim if succeeds and result is :wall(wall) { wire.says_wall(line, wall) }
+  claim if succeeds and result is :keep(column) { wire.says_keep(line, column) }
   claim (succeeds and result is :end) == wire.says_end(line)
   claim every block: Block {
     if wire.says_block(line, block) { succeeds }
@@ -48,6 +49,10 @@ pub fn parse_upload_line(line: Str) -> UploadLine {
 
   claim every wall: Wall {
     if wire.says_wall(line, wall) { succeeds }
+  }
+
+  claim every column: Column {
+    if wire.says_keep(line, column) { succeeds }
   }
 
   match line.words().list() {
@@ -68,7 +73,8 @@ pub fn parse_upload_line(line: Str) -> UploadLine {
         west: parse_spread(west),
       })
     )
-    else => fail expected("block X Y BENCH TONNES METAL, {wall_form}, or end")
+    ["keep", x, y] => :keep(Column { x: parse_coordinate(x), y: parse_coordinate(y) })
+    else => fail expected("block X Y BENCH TONNES METAL, {wall_form}, keep X Y, or end")
   }
 }
 
@@ -98,6 +104,8 @@ pub fn misplaced_wall(reason: model.MisplacedWall) -> BadLine {
     :overlapping => BadLine { message: "an earlier wall covers one of these benches" }
   }
 }
+
+pub fn misplaced_column() -> BadLine { BadLine { message: "the column is outside the model" } }
 
 pub fn too_many_calls() -> BadLine {
   BadLine { message: "a connection may open at most {study.max_calls} calls" }

@@ -4,7 +4,7 @@ fn is_accepted(line: Str) -> Bool {
   {
     match line.words().first() else "" {
       "model" => _ = parse_header(line)
-      "block" | "wall" => _ = parse_upload_line(line)
+      "block" | "wall" | "keep" => _ = parse_upload_line(line)
       else => _ = parse_call(line)
     }
   } catch _ {
@@ -33,6 +33,8 @@ test "each number is accepted at both of its limits, and refused just past them"
     ("wall 0 0 north 1 east # south 1 west 1", "0", "0.01", "4", "4.01"),
     ("wall 0 0 north 1 east 1 south # west 1", "0", "0.01", "4", "4.01"),
     ("wall 0 0 north 1 east 1 south 1 west #", "0", "0.01", "4", "4.01"),
+    ("keep # 0", "-1", "0", "249", "250"),
+    ("keep 0 #", "-1", "0", "249", "250"),
     ("price #", "-0.01", "0", "100000", "100000.01"),
   )
 

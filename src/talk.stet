@@ -135,6 +135,7 @@ fn receive_model(edit connection: Connection, edit input: Input) -> Model {
     match protocol.parse_upload_line(line) {
       :block(block) => upload.add(block) catch reason { fail protocol.misplaced(reason) }
       :wall(wall) => upload.add_wall(wall) catch reason { fail protocol.misplaced_wall(reason) }
+      :keep(column) => upload.keep(column) catch _ { fail protocol.misplaced_column() }
       :end => {
         model = upload.finish()
         proof upload_says_model(

@@ -1,5 +1,6 @@
 // What the protocol's text says, in the terms that claims use. As in rules.stet, none of this runs,
 // and it calls none of the code that it judges.
+import ./grid { Column }
 import ./model { Block, Header, Model, Price, Wall }
 import ./outline { Depth }
 import ./rules
@@ -36,6 +37,10 @@ pub spec fn says_wall(line: [u8], wall: Wall) -> Bool {
     and says_hundredths(east, wall.spreads.east.units)
     and says_hundredths(south, wall.spreads.south.units)
     and says_hundredths(west, wall.spreads.west.units)
+}
+
+pub spec fn says_keep(line: [u8], column: Column) -> Bool {
+  line.word_list() is ["keep", x, y] and parsed_int(x) == column.x and parsed_int(y) == column.y
 }
 
 pub spec fn says_end(line: [u8]) -> Bool { line.word_list() is ["end"] }
