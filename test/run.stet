@@ -16,9 +16,11 @@ fn main() {
   with_server(memory: "2G", port => {
     _ = tasks.all(
       () => check_walled_deposit(port),
+      () => check_road(port),
       () => check_largest_numbers(port, walls: ""),
       () => check_largest_numbers(port, walls: wall_on_every_bench()),
       () => check_cut_short(port),
+      () => check_every_column_kept(port),
     )
   })
 
@@ -26,6 +28,7 @@ fn main() {
   with_server(memory: "320M", port => {
     check_rising_grade(port)
     check_awkward_walls(port)
+    check_one_kept_block(port)
     check_lost_client(port, stops_sending: false)
     check_lost_client(port, stops_sending: true)
   })
@@ -54,7 +57,7 @@ fn check_walled_deposit(port: net.Port) {
     + "wall 0 3 north 1.8 east 2.5 south 1.7 west 1.9\n"
     + "wall 4 9 north 1.3 east 1.75 south 1.2 west 1.43\n"
 
-  (steep, flat) = (check_deposit(port, walls: ""), check_deposit(port, walls))
+  (steep, flat) = (check_deposit(port, ""), check_deposit(port, walls))
   for i, pit in flat {
     if pit.value > steep[i].value { panic("flatter walls made a pit worth more") }
   }
@@ -62,9 +65,22 @@ fn check_walled_deposit(port: net.Port) {
   if flat[39].value == steep[39].value { panic("the walls made no difference") }
 }
 
+// The road runs north through the ore body, and the wall has to slope away from it on both sides.
+fn check_road(port: net.Port) {
+  road_x = 40
+  pits = check_deposit(port, List.filled_by(100, y => "keep {road_x} {y}\n").join(""))
+  if pits[39].tonnes == 0 { panic("nothing was dug beside the road") }
+  for pit in pits {
+    for column, depth in pit.depths {
+      distance = (column % 100 - road_x).abs()
+      if depth > (10 * distance).ceil_div(12) { panic("a pit digs or undercuts the road") }
+    }
+  }
+}
+
 // Forty prices at once, on an ore body in 250,000 blocks. Returns their pits, from the lowest
 // price.
-fn check_deposit(port: net.Port, walls: Str) -> List<Pit> {
+fn check_deposit(port: net.Port, other_lines: Str) -> List<Pit> {
   var rng = random.new(1), metals = List<Int>()
   for index in 0..250_000 {
     (x, y, bench) = (index % 100, index / 100 % 100, index / 10_000)
@@ -72,7 +88,7 @@ fn check_deposit(port: net.Port, walls: Str) -> List<Pit> {
     metals.push(if richness > 0 { rng.below(richness) } else { 0 })
   }
 
-  var upload = "model 100 100 25 spread 1.2 mining 2 milling 8\n{walls}"
+  var upload = "model 100 100 25 spread 1.2 mining 2 milling 8\n{other_lines}"
   for index, metal in metals {
     upload.add("block {index % 100} {index / 100 % 100} {index / 10_000} {block_tonnes} {metal}\n")
   }
@@ -126,6 +142,37 @@ fn check_largest_numbers(port: net.Port, walls: Str) {
   if pits.map(pit => pit.price) != prices { panic("each price wasn't answered once") }
   if pits[0].value != 24_999_997_500_000_000 { panic("the largest value is wrong") }
   if not pits.all(pit => pit.tonnes == 250_000_000_000) { panic("the largest tonnage is wrong") }
+}
+
+// One kept tonne at a corner is in the cones of most of the richest model's blocks.
+fn check_one_kept_block(port: net.Port) {
+  var upload = "model 250 4 250 spread 4 mining 0 milling 0\nblock 0 0 0 1 0\nkeep 0 0\n"
+  for index in 0..250_000 {
+    if index % 1000 == 0 { continue }
+    upload.add("block {index % 250} {index / 250 % 4} {index / 1000} 1000000 1000000\n")
+  }
+
+  pits = ask(port, upload + "end\n", 4, [0.01, 1, 99_999.99, 100_000])
+  expected = List.filled_by(1000, column => {
+    (x, y) = (column % 250, column / 250)
+    250.partition_point(bench => (4 * bench).pow(2) < x * x + y * y)
+  })
+
+  if pits.map(pit => pit.depths) != List.filled(4, expected) {
+    panic("a pit isn't all the ore that's clear of the kept block")
+  }
+}
+
+// The most columns, each kept four times.
+fn check_every_column_kept(port: net.Port) {
+  var upload = "model 250 250 4 spread 1 mining 0 milling 0\n"
+  for index in 0..250_000 {
+    column = "{index % 250} {index / 250 % 250}"
+    upload.add("block {column} {index / 62_500} 1 1000000\nkeep {column}\n")
+  }
+
+  [pit] = ask(port, upload + "end\n", 250, [100_000]) else panic("the price wasn't answered once")
+  if pit.value != 0 or pit.depths != List.filled(62_500, 0) { panic("kept rock was dug") }
 }
 
 // Ore at one end pays for waste at the other, so searches are slow and reach high labels.
