@@ -709,3 +709,14 @@ test "a full server turns a new client away, and keeps the one that it has" with
     expect send("a", "price 30\n") == small_pit(searched: 10)
   })
 }
+
+test "a full server gives away the place of a client that's sent no line in 5 s" with scenarios {
+  scenarios.run(serve_one_client, settings: ["--listen", "127.0.0.1:8090"], () => {
+    silent = Client("")
+    wait(4s)
+    expect Client(section).listen() == Heard { text: "error the server is full\n", state: :closed }
+    wait(2s)
+    expect Client(section).listen() == Heard { text: "ready 10\n", state: :open }
+    expect silent.listen().state != :open
+  })
+}
