@@ -3,11 +3,12 @@
 import ./bounds { Bounds }
 import ./cone
 import ./forest { Payment }
-import ./grid { Position }
-import ./model { Model, Money, Price, max_cost, max_metal, max_price, max_tonnes }
+import ./grid { Column, Position }
+import ./model { Block, Model, Money, Price, max_cost, max_metal, max_price, max_tonnes }
 import ./outline { Outline }
 import ./proofs/scores
 import ./rules
+import ./wire
 
 part proofs/pit
 
@@ -58,12 +59,26 @@ pub proof fn a_price_has_one_pit(model: Model, a: Pit, b: Pit) {
 pub proof fn flatter_walls_never_gain(steep: Model, flat: Model, before: Pit, after: Pit) {
   require flat.blocks == steep.blocks,
     flat.costs == steep.costs,
+    flat.kept_columns == steep.kept_columns,
     rules.is_as_flat(flat.cone, steep.cone)
   require before.is_right_for(steep), after.is_right_for(flat), before.price == after.price
   claim after.value <= before.value
 
   // The steeper walls would have allowed the same pit.
   cone.flatter_is_wider(flat.cone, steep.cone)
+}
+
+// If an upload has a `keep` line for a column, every pit stops above any rock that it puts there.
+pub proof fn kept_rock_stays(lines: [Text], model: Model, pit: Pit, column: Column, block: Block) {
+  require wire.says_model(lines, model), pit.is_right_for(model)
+  require lines.any(line => wire.says_keep(line, column))
+  require lines.any(line => wire.says_block(line, block))
+  require (block.at.x, block.at.y) == (column.x, column.y),
+    block.rock.tonnes > 0 or block.rock.metal > 0
+  claim pit.outline.rows[column.y][column.x] <= block.at.bench
+
+  prove model.kept_columns.has(column)
+  prove model.blocks.has(block)
 }
 
 // Nobody is told to dig at a loss, or for nothing.

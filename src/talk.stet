@@ -3,6 +3,7 @@
 import net
 import tasks
 import server/listener { Connection }
+import ./grid { Column }
 import ./model { Block, Header, Model, Price, Upload, Wall }
 import ./protocol { BadLine, max_line_size }
 import ./rules
@@ -125,7 +126,13 @@ fn receive_model(edit connection: Connection, edit input: Input) -> Model {
   loop {
     invariant if is_new {
       is_between_lines(connection)
-        and says_upload(lines_read(connection), upload.header, upload.given, upload.walls)
+        and says_upload(
+          lines_read(connection),
+          upload.header,
+          upload.given,
+          upload.walls,
+          upload.kept_columns,
+        )
     }
 
     line = input.next(edit connection) catch listener.EndReason.closed {

@@ -45,8 +45,9 @@ pub spec fn says_keep(line: [u8], column: Column) -> Bool {
 
 pub spec fn says_end(line: [u8]) -> Bool { line.word_list() is ["end"] }
 
-// The lines are a header, some blocks and walls, and `end`. The model has that header, each of
-// those blocks with air elsewhere, and each of those walls with the header's spread elsewhere.
+// The lines are a header, some blocks, walls and kept columns, and `end`. The model has that
+// header, each of those blocks with air elsewhere, and each of those walls with the header's spread
+// elsewhere. It keeps each of those columns, and no other.
 pub spec fn says_model(lines: [Text], model: Model) -> Bool {
   if lines.size < 2 { return false }
   middle = lines[1..lines.size - 1]
@@ -54,11 +55,14 @@ pub spec fn says_model(lines: [Text], model: Model) -> Bool {
     and says_end(lines[lines.size - 1])
     and rules.fills_its_grid(model)
     and middle.all(
-      line => model.blocks.any(block => says_block(line, block)) or says_wall_of(line, model)
+      line => model.blocks.any(block => says_block(line, block))
+        or says_wall_of(line, model)
+        or says_keep_of(line, model.kept_columns)
     )
     and model.blocks.all(
       block => rules.is_air(block.rock) or middle.any(line => says_block(line, block))
     )
+    and says_all_kept(middle, model.kept_columns)
     and every bench, spreads in model.cone.spreads {
       rules.is_all_round(spreads, model.spread) or middle.any(line => says_wall_at(line, bench))
     }
@@ -70,6 +74,16 @@ pub spec fn says_wall_of(line: [u8], model: Model) -> Bool {
 
 pub spec fn says_wall_at(line: [u8], bench: Int) -> Bool {
   any wall: Wall { says_wall(line, wall) and rules.covers(wall, bench) }
+}
+
+pub spec fn says_keep_of(line: [u8], columns: Set<Column>) -> Bool {
+  any column: Column { says_keep(line, column) and columns.has(column) }
+}
+
+pub spec fn says_all_kept(lines: [Text], columns: Set<Column>) -> Bool {
+  every column: Column {
+    if columns.has(column) { lines.any(line => says_keep(line, column)) }
+  }
 }
 
 pub spec fn lines_of(input: [u8]) -> [Text] { input.line_list().map(line => line.utf8_lossy()) }

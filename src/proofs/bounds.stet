@@ -10,9 +10,9 @@ spec fn is_inner_bound(model: Model, price: Price, inner: [Bool]) -> Bool {
   }
 }
 
-// No pit scores less for being cut down to what's inside this one.
+// No pit scores less for being cut down to what's inside this one, which may hold kept rock.
 spec fn is_outer_bound(model: Model, price: Price, outer: [Bool]) -> Bool {
-  rules.can_be_dug(model, outer) and every other: List<Bool> {
+  rules.has_its_cones(model, outer) and every other: List<Bool> {
     if rules.can_be_dug(model, other) {
       score_in(model, price, other) <= score_in(model, price, scores.both(other, outer))
     }

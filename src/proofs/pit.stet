@@ -82,7 +82,11 @@ proof fn settled_pit_is_best(
 ) {
   require bounds.hold_at(model, price), rules.has_safe_walls(model.grid, model.cone, outline)
   require is_fair(model, price, rules.dug_by(model, outline), balances)
-  require every i, block in model.blocks { is_settled_at(bounds, outline, block.at, balances[i]) }
+  require rules.leaves_kept_rock(model, rules.dug_by(model, outline))
+  require every i, block in model.blocks {
+    model.is_kept[i] or is_settled_at(bounds, outline, block.at, balances[i])
+  }
+
   claim rules.is_best(model, price, rules.dug_by(model, outline))
 
   dug = rules.dug_by(model, outline)
@@ -94,6 +98,7 @@ proof fn settled_pit_is_best(
     cut = scores.both(other, outer)
     grown = scores.either(cut, inner)
     scores.pits_combine(model, other, outer)
+    scores.pits_combine(model, cut, inner)
 
     // The bounds hold, and so do the payments.
     prove scores.score_in(model, price, other)

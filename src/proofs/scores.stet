@@ -1,6 +1,6 @@
 // Lemmas about sets of blocks and their scores, which the other proofs share.
 import ../model { Model, Price, score_scale }
-import ../rules { blocks_in, can_be_dug, cents_in, is_best, share, total }
+import ../rules { blocks_in, can_be_dug, cents_in, has_its_cones, is_best, share, total }
 
 pub spec fn scores(model: Model, price: Price) -> [Int] {
   model.blocks.map(block => rules.cents_of(block.rock, model.costs, price) * score_scale - 1)
@@ -23,8 +23,9 @@ pub spec fn only_first(a: [Bool], b: [Bool]) -> [Bool] {
 }
 
 pub proof fn pits_combine(model: Model, a: [Bool], b: [Bool]) {
-  require can_be_dug(model, a), can_be_dug(model, b)
-  claim can_be_dug(model, either(a, b)) and can_be_dug(model, both(a, b))
+  require can_be_dug(model, a), has_its_cones(model, b)
+  claim can_be_dug(model, both(a, b))
+  claim if can_be_dug(model, b) { can_be_dug(model, either(a, b)) }
 }
 
 pub proof fn totals_split(amounts: [Int], a: [Bool], b: [Bool]) {
