@@ -40,6 +40,15 @@ The first block of ore then has to uncover the second, which becomes worth diggi
     pit 30.00 tonnes 600 value 800.00 searched 10
     1 2 2 1 1
 
+Ground that can't be mined, such as a road, is kept a column at a time. Send this in place of the wall:
+
+    keep 3 0
+
+The second block of ore can't be uncovered without that column's rock, so it stays at any price:
+
+    pit 30.01 tonnes 400 value 800.80 searched 10
+    1 2 1 0 0
+
 ## The protocol
 A connection sends one model, and then its calls. Everything is lines of text. There's no sign-in
 or encryption, and nothing is saved: a model belongs to its connection, and goes when that closes.
@@ -49,7 +58,8 @@ or encryption, and nothing is saved: a model belongs to its connection, and goes
 | `model WIDTH LENGTH BENCHES spread S mining M milling P` | The model's size in blocks: up to 250 on a side, and 250,000 in all. The pit's wall steps back S block widths for each bench, from 0.01 to 4, so 1 is 45° if blocks are cubes. That holds all round, on each bench that no `wall` line covers. M and P are costs for a tonne, up to 10,000. |
 | `block X Y BENCH TONNES METAL` | One block, in any order. Coordinates start at 0, and bench 0 is the top. Tonnes and recoverable metal are whole numbers up to 1,000,000. A block that's left out is air. |
 | `wall FIRST LAST north N east E south S west W` | The spread of each side of the pit on benches FIRST to LAST, both included, from 0.01 to 4. East is rising X and north is rising Y. Walls may come in any order among the blocks. FIRST can't be greater than LAST, both have to be in the model, and no bench may be covered twice. |
-| `end` | Ends the upload. The server replies `ready BLOCKS`. |
+| `keep X Y` | The rock in this column stays in the ground, on every bench, however rich it is. The column has to be in the model. Any number of these may come in any order among the blocks and walls, and keeping a column again changes nothing. |
+| `end` | Ends the upload. The server replies `ready BLOCKS`, which counts air and kept rock too. |
 | `price PRICE` | Opens a call, at a price of up to 100,000 for a unit of metal. There's no need to wait for one call before opening the next. A connection may open 500. |
 
 Prices, costs and spreads have up to two decimal places, and nothing is ever rounded. A block is
@@ -61,6 +71,11 @@ block: A for the east or west side, whichever the higher block lies toward, and 
 south side. It's in the cone if `(DX / A)² + (DY / B)² ≤ 1`, so the cone's outline on each bench is
 four quarters of ellipses, edge included. Air follows the same rule as rock, and every block that's
 dug has its own cone dug too, even where that reaches beyond the cone that it was in.
+
+A block that can't be dug without removing kept rock stays too. So a pit's rim may touch a kept column,
+and its wall slopes away from there as usual. Only rock is kept. Air, which is a block that's left out
+or has no tonnes and no metal, is still dug where a cone holds it, so a kept column's depth in an
+outline can count the air above its rock.
 
 Ground outside the model is ignored, so a single row of blocks works as a cross-section. A pit that
 touches a side has no wall there, and its model should be made wider.
@@ -86,7 +101,7 @@ client that hasn't sent its first line within 5 s can lose its place to a newcom
 ## How it works
 - src/cone.stet says what's in a block's cone, and finds the steps from each bench that a search needs.
 - src/search.stet, src/forest.stet and src/root_queues.stet find a maximum flow by Hochbaum's
-  pseudoflow algorithm.
+  pseudoflow algorithm. To a search, kept rock costs more than any model is worth.
 - src/study.stet runs four searches at a time, in rounds. Between rounds it narrows each to the
   blocks between the nearest finished pits (src/bounds.stet), and keeps the flow among those.
 - src/pit.stet checks each search's pit against its flow before it's sent or narrows anything.
@@ -104,13 +119,18 @@ have spreads of 0.99 north and south, and nearly 4 east and west. They made that
 on scattered ore in 50 × 50 × 100 blocks took 97 s. On 250 benches, accepting the model then takes
 about a second, during which other connections wait.
 
+With a road across the middle of an ore body in 250,000 blocks, 40 prices took 0.3 s, against 0.6 s
+without it.
+
 ## What's proved, and what's tested
 **Checked on every call, by a check that's proved.** The search itself isn't proved. But any pit that
 passes the check, however it was narrowed, is proved to keep these rules:
 - Every block in a dug block's cone is dug, by the model's walls.
-- No set of blocks that could be dug is worth more, or is worth the same with fewer blocks.
+- It digs no rock in a column that the upload kept.
+- No set of blocks that keeps those two rules is worth more, or is worth the same with fewer blocks.
 - It contains the pit of every lower price, and it's the only possible answer for its own.
-- It's worth at least as much as the pit for the same blocks, costs and price under flatter walls.
+- It's worth at least as much as the pit for the same blocks, kept columns, costs and price under
+  flatter walls.
 - It makes a profit, unless it's empty.
 
 If a pit failed the check, its connection would be dropped and the fault logged.
@@ -118,12 +138,13 @@ If a pit failed the check, its connection would be dropped and the fault logged.
 **Proved.**
 - A model that's accepted is the one that the uploaded bytes describe, however they were split. It
   has the header's size and costs, and each block as it was sent, with air elsewhere. Each wall is on
-  the benches that it names, in whatever order it came, and the others have the header's spread.
+  the benches that it names, in whatever order it came, and the others have the header's spread. It keeps
+  the column of each `keep` line, and no other.
 - The test of whether a block is in a cone is exact, and can't overflow with any walls.
 - A line is read as the numbers that it spells. The parsers accept every valid line and no other, and
   never panic. A valid block is refused only if it's outside the model or was given before, and a
   valid call only if it comes after the 500th. A valid wall is refused just if it goes below the
-  model or shares a bench with an earlier one.
+  model or shares a bench with an earlier one, and a valid `keep` just if it's outside the model.
 - A pit's value and tonnage are the exact sums over the blocks inside its outline, and can't overflow.
 - Splitting a reply at its newlines and spaces gives back its pit's price, tonnage, value and depths.
 - Every pit that a connection sends keeps all these rules, for the model that this connection read.
@@ -142,13 +163,14 @@ a lost client or the end of a shutdown.
 
 **Only tested.**
 - That searches finish and pass the check. They're compared with trying every set of blocks, and with
-  the graph library's maximum flow, with and without walls.
+  the graph library's maximum flow, with and without walls and kept columns.
 - That finished pits really do shrink the other searches.
 - That the limits on numbers and lines are as documented, and that a whole valid upload is accepted.
 - That the calls' bytes are cut into the right lines, however they were split.
 - That a lost client's place goes to the next, and that a search's memory is in proportion to its
   blocks.
-- That walls leave a connection enough memory. test/run.stet sends the costliest that were found.
+- That walls and kept columns leave a connection enough memory. test/run.stet sends the costliest walls
+  that were found, and keeps every column of the widest model.
 - Error messages and their line numbers, including those for input that's cut short at any byte.
 - The time limits: ten idle minutes, which don't run while a client waits for an answer, 30 s partway
   through a line or an upload, and a minute without reading. These use a simulated clock.
