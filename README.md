@@ -123,49 +123,49 @@ With a road across the middle of an ore body in 250,000 blocks, 40 prices took 0
 without it.
 
 ## What's proved, and what's tested
-**Checked on every call, by a check that's proved.** The search itself isn't proved. But any pit that
-passes the check, however it was narrowed, is proved to keep these rules:
+**Checked on every call, by a check that's proved.** The search itself isn't proved, so each pit that it
+finds is checked before it's sent. If one failed, its connection would be dropped and the fault logged.
+A pit that passes is proved to keep these rules, for the model that its own connection uploaded:
 - Every block in a dug block's cone is dug, by the model's walls.
 - It digs no rock in a column that the upload kept.
 - No set of blocks that keeps those two rules is worth more, or is worth the same with fewer blocks.
-- It contains the pit of every lower price, and it's the only possible answer for its own.
-- It's worth at least as much as the pit for the same blocks, kept columns, costs and price under
-  flatter walls.
+- It contains the pit of every lower price.
+- It's the only possible pit for its price, so other calls can't change it.
+- Making walls flatter, with nothing else changed, never gives a pit that's worth more.
 - It makes a profit, unless it's empty.
 
-If a pit failed the check, its connection would be dropped and the fault logged.
-
 **Proved.**
-- A model that's accepted is the one that the uploaded bytes describe, however they were split. It
-  has the header's size and costs, and each block as it was sent, with air elsewhere. Each wall is on
-  the benches that it names, in whatever order it came, and the others have the header's spread. It keeps
-  the column of each `keep` line, and no other.
+- No pit is sent that breaks any of those rules.
+- A model that's accepted is the one that was uploaded, in whatever order its lines came and however
+  its bytes were split. It has the size, costs, blocks, walls and kept columns that were sent, and no
+  others. Blocks that were left out are air, and benches with no `wall` have the `model` line's spread.
 - The test of whether a block is in a cone is exact, and can't overflow with any walls.
-- A line is read as the numbers that it spells. The parsers accept every valid line and no other, and
-  never panic. A valid block is refused only if it's outside the model or was given before, and a
-  valid call only if it comes after the 500th. A valid wall is refused just if it goes below the
-  model or shares a bench with an earlier one, and a valid `keep` just if it's outside the model.
+- A valid line is read as the numbers that it spells, and any other line is refused without a panic.
+- The checks on an upload's lines refuse just these: a block, wall or kept column that's outside the
+  model, a block that was given before, and a wall that shares a bench with an earlier one. That
+  nothing else turns a valid upload away is only tested.
+- A valid call is refused only if it comes after the 500th.
 - A pit's value and tonnage are the exact sums over the blocks inside its outline, and can't overflow.
-- Splitting a reply at its newlines and spaces gives back its pit's price, tonnage, value and depths.
-- Every pit that a connection sends keeps all these rules, for the model that this connection read.
-- Each line that the listener reads after the upload goes to the parser once, unchanged.
-- Each price that's accepted opens one call, which stays open until a round gives it one answer, at
-  its own price. Each answer is sent once, and the connection doesn't end with a call still open,
-  unless it's broken off by a lost client, the end of a shutdown, a resource limit or a panic.
-- No round of searching starts once the system has reported a connection's reset, or before the
-  earlier replies have been flushed.
+- A reply spells out its pit's price, tonnage, value and depths exactly.
+- After the upload, no line that's been read is skipped, changed or acted on twice.
+- Each price that's accepted opens one call, and no call is answered twice or at another price.
+- A connection's open calls are all answered before it ends, unless it's broken off. That happens if
+  the client is lost or reads nothing for a minute, if a shutdown runs out of time, or at a resource
+  limit or a panic.
+- Replies that are ready are sent before any more searching is done.
+- Searching stops, after the round that's under way, once a connection is known to be reset. An
+  ordinary close isn't a reset, so searches can go on after one.
 
-**Where the proofs stop.** They begin at the bytes that the listener library has read from a new
-connection, and end at the bytes that it's given to send. They rely on the claims of Stet's libraries
-about lines and numbers. "Valid" means within the limits that the code's own types set. They don't
-say that an answer ever comes, or how soon, or that `is_broken_off` in src/talk.stet is true only for
-a lost client or the end of a shutdown.
+**Where the proofs stop.** They cover the server from the bytes that it has read to the bytes that it
+hands over to be sent, and rely on Stet's libraries for lines and numbers. "Valid" means within the
+limits that are written in the code. The proofs don't say that an answer ever comes, or how soon. Nor
+do they say that a connection is broken off only for the reasons above, or that `searched` is right.
 
 **Only tested.**
 - That searches finish and pass the check. They're compared with trying every set of blocks, and with
   the graph library's maximum flow, with and without walls and kept columns.
 - That finished pits really do shrink the other searches.
-- That the limits on numbers and lines are as documented, and that a whole valid upload is accepted.
+- That the limits on numbers and lines are as documented.
 - That the calls' bytes are cut into the right lines, however they were split.
 - That a lost client's place goes to the next, and that a search's memory is in proportion to its
   blocks.
