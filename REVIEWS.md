@@ -37,3 +37,40 @@ README.md or NOTES.md names each of these, so none is counted as a bug.
 5. **One address can take every place.** After 75 one-block uploads from one address, the next client got
    `error the server is full`, and still did once those 75 had been idle for 6 s. That only matters if
    clients leak connections, or if strangers can reach the port.
+
+## 2027-01-08, a second look (6b5caef)
+**No bug was found.** This review looked where the one above didn't.
+
+### What was tried
+All of it went to the built server, over TCP.
+- **Shaped deposits.** 3,481 draws of about 250,000 blocks, some of them repeats, each got their pit at one
+  price, the slowest in 19 s. They mixed seams, veins, lenses, nuggets and valleys with spreads down to
+  0.01, berms, a wall on every bench, and a kept rim or shaft. For a vein that took 17 s, a plain
+  push-relabel solver gave the same tonnes and value, in 54 s.
+- **Calls that arrive during searches.** On 72 such models, 20 prices were sent at random moments, each
+  line in two pieces. All 1,440 pits matched those asked one at a time with X and Y swapped. 500 prices a
+  cent apart took 7 s on one deposit and 20 s on another.
+- **Small machines.** 500 prices on the widest model gave the same pits on one, two and four cores, and
+  with memory limits from 200 MB to 2 GB and every place taken. 21,000 connections that were cut short or
+  reset left no memory, descriptor or place behind.
+- **The real clock.** The limits of 30 s, a minute and ten minutes all hold, and the ten minutes start at
+  the last answer. A call sent at one byte every 25 s was answered.
+- **Signals.** Ctrl-C stops the server as SIGTERM does. Suspending it for 41 s lost no search or upload.
+- **Exported text.** A byte order mark, UTF-16, bare CR endings, decimal commas, a currency sign and a
+  second upload were refused with the right line number. So was a bad line early in a slow upload.
+
+### Known gaps, for the owner to decide
+These add to the five above. None gave a wrong pit. 6 and 7 are the server library's ways, and 8 follows
+from README.md's four searches at a time, so none is counted as a bug.
+6. **A client that pauses, or reads very slowly, loses its answers and its model.** 40 prices on
+   100 × 100 × 25 blocks make 887 KB of answers. A client that waited 75 s before reading got 130 KB and a
+   reset, as NOTES.md says. But so did one that read 1,000 bytes every second, though README.md and
+   NOTES.md only speak of reading nothing. At 4,000 bytes a second it got them all. Someone who pages
+   through the answers would meet this. Should reading get ten minutes, as thinking does?
+7. **SIGHUP ends the server with no warning to its clients.** Closing its terminal sends that signal.
+   Clients with an open call saw an ordinary close, with no reset or error line, as they did after
+   SIGKILL. One that had closed its sending side can only tell by counting its answers.
+8. **Four slow calls hold up the rest on their connection, even if they're the same price.** The model was
+   `model 50 50 100 spread 1.19 mining 1 milling 0`, with 1,000 tonnes in each block and 5,000 of metal in
+   those at X = 25. After `price 10` four times, `price 0` waited 25 s for its empty pit. Other connections
+   suffer less: beside 40 busy ones, a one-block model waited 3 s.
