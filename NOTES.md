@@ -1,16 +1,11 @@
 # Notes
 
 ## Open questions
-- **May a pit's wall be steeper beside a kept column?** The ground there is to be dug "right up to its
-  edge", "wherever that pays". But a block below and beside kept rock can have that rock in its cone,
-  and digging it would break rule 1 or rule 10. Both rules are kept, so that block stays, however rich
-  it is: the pit's rim may touch the column, and its wall slopes away as usual. In a 3 × 1 × 2 model
-  of rock with spread 1, `keep 0 0` leaves the ore at 1 0 1 undug. The other choice is a sheer face
-  at the column's edge, `0 2 1`, which would need an exception to rule 1.
+None.
 
 ## Rules that must always hold
 1. No pit digs a block without digging every block in its cone, by the walls that I uploaded, in
-   whatever order I sent them.
+   whatever order I sent them. That has no exception, so there's no sheer face beside a kept column.
 2. No pit that could be dug is worth more than the one I'm given. If another is worth the same, mine
    is the smaller.
 3. A higher price's pit contains every lower price's pit.
