@@ -1,10 +1,9 @@
-// Runs the largest models through the built server, over real sockets. The program's path is in
-// PROGRAM, and a free port is in PORT.
+// Runs the largest models through the built server, over real sockets.
 import exec
 import net
 import random
-import settings
 import tasks
+import ./harness
 
 type Money = Decimal(2)
 
@@ -35,20 +34,14 @@ fn main() {
 }
 
 fn with_server<E>(memory: Setting, check: fn(net.Port) fails E) {
-  program = Env.get("PROGRAM") else panic("PROGRAM isn't set")
-  port = settings.port("PORT") else panic("PORT isn't set")
-  command = exec.any_program(program, ["--listen", "127.0.0.1:{port}"])
-  start = exec.Start {
+  server = harness.start(exec.Start {
     output: :pipe,
     error: :inherit,
     settings: [exec.EnvVar { name: "STET_MEMORY", value: memory }],
-  }
+  })
 
-  :started(server) = exec.start(command, start) else panic("the server didn't start")
-  if Exec.stream(server, :output)?.next() is none { panic("the server didn't start") }
-
-  check(port)
-  if exec.stop(server, :term, 10s) is not :exited(0) { panic("the server didn't stop cleanly") }
+  check(harness.server_port())
+  harness.stop(server)
 }
 
 // No wall here is steeper than the model's own spread.

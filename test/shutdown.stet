@@ -1,12 +1,7 @@
-// Stops the built server in the middle of its searches, which a scene can't do. The program's path
-// is in PROGRAM, and a free port is in PORT.
-import exec
-import net
+// Stops the built server in the middle of its searches, which a scene can't do.
 import random
-import settings
 import tasks
-
-data Heard { text: Text, was_reset: Bool }
+import ./harness { Heard, listen }
 
 fn main() {
   brief = stop_during(scattered_ore(side: 20) + calls(8))
@@ -35,30 +30,11 @@ fn calls(count: Size) -> Text {
 
 // Sends the request to a new server, and stops that as soon as it has accepted the model.
 fn stop_during(request: Str) -> Heard {
-  program = Env.get("PROGRAM") else panic("PROGRAM isn't set")
-  port = settings.port("PORT") else panic("PORT isn't set")
-  command = exec.any_program(program, ["--listen", "127.0.0.1:{port}"])
-  :started(server) = exec.start(command, exec.Start { output: :pipe, error: :inherit })
-    else panic("the server didn't start")
-  if Exec.stream(server, :output)?.next() is none { panic("the server didn't start") }
-
-  client = net.connect("127.0.0.1", port)
-  client.add(request.bytes)
+  server = harness.start()
+  client = harness.send(request)
   first = client.next() else panic("the model got no reply")
   if not first.starts_with("ready") { panic("the model was refused") }
 
-  (stopped, heard) = tasks.all(() => exec.stop(server, :term, 10s), () => listen(client, first))
-  if stopped is not :exited(0) { panic("the server didn't stop cleanly") }
+  (_, heard) = tasks.all(() => harness.stop(server), () => listen(client, first))
   heard
-}
-
-fn listen(client: net.Conn, first: [u8]) -> Heard {
-  var received = copy first, was_reset = false
-  {
-    while client.next() is some(piece) { received.extend(piece) }
-  } catch _ {
-    was_reset = true
-  }
-
-  Heard { text: received.utf8_lossy(), was_reset }
 }
