@@ -633,13 +633,55 @@ test "a call that's made while others are open is answered, and one that's cut s
   })
 }
 
-test "a client that reads none of its answers for a minute is reset" with scenarios {
+fn rising_prices(count: Size) -> Text { List.filled_by(count, i => "price {i + 1}\n").join("") }
+
+// Each of these has an answer of 125 KB.
+const large_calls = "model 250 250 1 spread 1 mining 1 milling 0\nend\n" + rising_prices(40)
+
+// The prices, from the lowest, of replies that each have to be a whole empty pit, 250 blocks wide.
+fn empty_pit_prices(replies: Str, length: Size) -> List<Int> {
+  row = List.filled(250, "0").join(" ")
+  prices = replies.lines().chunks(1 + length).map(reply => {
+    ["pit", price, "tonnes", "0", "value", "0.00", "searched", _] =
+      reply[0].words().list() else panic("a reply isn't an empty pit")
+
+    expect reply.count(line => line == row) == length
+    price.trim_suffix(".00").to_int() else panic("a price isn't whole")
+  })
+
+  prices.sorted()
+}
+
+fn one_to(last: Size) -> List<Int> { List.filled_by(last, i => i + 1) }
+
+test "a client that pauses, or reads slowly, keeps its answers and its model" with scenarios {
+  set_time_limit(120s)
   with_server(() => {
-    (slow, stuck) = (Client(many_calls), Client(many_calls))
-    wait(59s)
-    expect slow.listen().text.count("pit 1.00") == 100
-    wait(2s)
-    expect stuck.listen().state == :reset
+    caller = Client(large_calls)
+    (pauses, pause) = each((1, 75s), (1, 9m), (150, 1s))
+    var text = ""
+    for _ in 0..pauses {
+      wait(pause)
+      text.add(caller.listen(max_bytes: 1000).text)
+    }
+
+    rest = caller.listen()
+    expect rest.state == :open
+    caller.send("price 41\n")
+    text.add(rest.text + caller.listen().text)
+    expect empty_pit_prices(text.trim_prefix("ready 62500\n"), length: 250) == one_to(41)
+  })
+}
+
+test "a shutdown doesn't wait out a client's pause" with scenarios {
+  with_server(() => {
+    caller = Client(large_calls)
+    wait(5m)
+    since = checkpoint()
+    send_sigterm()
+    expect checkpoint().at - since.at <= 4000
+    expect since.exit_codes() == [0]
+    expect caller.listen().state == :reset
   })
 }
 
@@ -718,5 +760,17 @@ test "a full server gives away the place of a client that's sent no line in 5 s"
     wait(2s)
     expect Client(section).listen() == Heard { text: "ready 10\n", state: :open }
     expect silent.listen().state != :open
+  })
+}
+
+test "a client that reads none of its answers for ten minutes is reset, and loses its place"
+    with scenarios {
+  scenarios.run(serve_one_client, settings: ["--listen", "127.0.0.1:8090"], () => {
+    stuck = Client(large_calls)
+    wait(599s)
+    expect Client(section).listen() == Heard { text: "error the server is full\n", state: :closed }
+    wait(2s)
+    expect Client(section).listen() == Heard { text: "ready 10\n", state: :open }
+    expect stuck.listen().state == :reset
   })
 }
