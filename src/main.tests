@@ -3,6 +3,7 @@ import decimal
 import tasks
 import server/scenarios { checkpoint, close, send_sigterm, wait, write_bytes }
 import ./client { Client, Heard }
+import ./send_queue { BytesRead, Tally, WithSendQueue }
 
 const unknown_line =
   "expected block X Y BENCH TONNES METAL, wall FIRST LAST north N east E south S west W, "
@@ -671,6 +672,54 @@ test "a client that pauses, or reads slowly, keeps its answers and its model" wi
     text.add(rest.text + caller.listen().text)
     expect empty_pit_prices(text.trim_prefix("ready 62500\n"), length: 250) == one_to(41)
   })
+}
+
+type CallCount = Int where 1 <= it <= 60
+type PauseSeconds = Int where 0 <= it < 600
+type Pauses = List<PauseSeconds> where it.size <= 4
+
+// What a client does after its calls.
+type Ending = stays | stops_sending | sends_bad_line | stalls_in_a_line
+
+// Its answers take from 2 KB to 120 KB, so a pause finds the server writing, or done with that.
+test "however its input ends, a client loses nothing by pauses of under ten minutes" (
+  count: CallCount,
+  pauses: Pauses,
+  ending: Ending,
+) with scenarios {
+  set_time_limit(120s)
+  with BytesRead = Tally {}, Net = WithSendQueue {} {
+    with_server(() => {
+      caller = Client("model 250 4 1 spread 1 mining 1 milling 1\nend\n" + rising_prices(count))
+      (last_sent, last_heard) = match ending {
+        :stays | :stops_sending => ("", "")
+        :sends_bad_line => ("?\n", "error line {count + 3}: expected price PRICE\n")
+        :stalls_in_a_line => ("price 1", idle_goodbye)
+      }
+
+      caller.send(last_sent)
+      if ending is :stops_sending { caller.stop_sending() }
+
+      var text = ""
+      for seconds in pauses {
+        wait(1s * seconds)
+        text.add(caller.listen(max_bytes: 20_000).text)
+
+        // Once its last answers could have reached it, more silence would count as thinking.
+        if text.count("pit") + 3 >= count { break }
+      }
+
+      text.add(caller.listen().text)
+      if ending is :stays { caller.send("price {count + 1}\n") }
+      wait(31s)
+      rest = caller.listen()
+      text.add(rest.text)
+      expect rest.state == if ending is :stays { :open } else { :closed }
+      expect text.ends_with(last_heard)
+      expect empty_pit_prices(text.trim_prefix("ready 1000\n").trim_suffix(last_heard), length: 4)
+        == one_to(count + Int(ending is :stays))
+    })
+  }
 }
 
 test "a shutdown doesn't wait out a client's pause" with scenarios {
