@@ -16,6 +16,7 @@ None.
 8. Making a wall flatter never makes the pit at any price worth more.
 9. No walls that are allowed overflow a number, or run my connection out of memory.
 10. No pit, at any price, digs rock in a column that I kept.
+11. A pause of under ten minutes in my reading loses me neither an answer nor my model.
 
 ## Other rules
 - A client may close its sending side after its last call, and still gets every answer.
@@ -30,4 +31,5 @@ None.
   cost or a spread may also have an exponent, or zeros past its second decimal place.
 - A client that's waiting for an answer isn't idle. One that's silent for 30 s partway through a
   line or an upload is told that it was idle, once its open calls are answered, and is disconnected.
-- A client that holds up its answers, by reading none of them for a minute, is reset.
+- A client's ten idle minutes start once its machine has received the last answer. One whose input has
+  ended keeps its place until then.

@@ -90,6 +90,12 @@ connection. So does input that's cut short, by ending partway through a line or 
 `end`. Every line needs its newline, even the last, since `price 2` could be the start of `price 25`.
 Ten idle minutes or a full server gets `error WHY`.
 
+Reading gets ten minutes too. A shorter pause loses nothing, and a client that holds up its answers
+for that long is reset. The server can't always tell a very slow reader from one that has stopped,
+because the client's machine only reports what's been read in steps, of up to about 360 KB. So read
+at least that much in every ten minutes, which is 600 bytes a second. Answers that have reached that
+machine count as read.
+
 A shutdown gives open calls about three seconds. A connection whose calls are then cut off is reset,
 with no error line, so that it can't be taken for one that was answered in full. Any other gets
 `error WHY`, unless it has already closed its sending side.
@@ -106,6 +112,7 @@ client that hasn't sent its first line within 5 s can lose its place to a newcom
   blocks between the nearest finished pits (src/bounds.stet), and keeps the flow among those.
 - src/pit.stet checks each search's pit against its flow before it's sent or narrows anything.
 - src/talk.stet handles a connection, and src/protocol.stet reads and writes its lines.
+- src/delivery.stet keeps a connection open until a slow reader has received its replies.
 - src/rules.stet states the rules for the proofs, and src/wire.stet what the protocol's text means.
   Most lemmas are in src/proofs/.
 
@@ -150,8 +157,8 @@ A pit that passes is proved to keep these rules, for the model that its own conn
 - After the upload, no line that's been read is skipped, changed or acted on twice.
 - Each price that's accepted opens one call, and no call is answered twice or at another price.
 - A connection's open calls are all answered before it ends, unless it's broken off. That happens if
-  the client is lost or reads nothing for a minute, if a shutdown runs out of time, or at a resource
-  limit or a panic.
+  the client is lost or holds up its answers for ten minutes, if a shutdown runs out of time, or at a
+  resource limit or a panic.
 - Replies that are ready are sent before any more searching is done.
 - Searching stops, after the round that's under way, once a connection is known to be reset. An
   ordinary close isn't a reset, so searches can go on after one.
@@ -173,7 +180,9 @@ do they say that a connection is broken off only for the reasons above, or that 
   that were found, and keeps every column of the widest model.
 - Error messages and their line numbers, including those for input that's cut short at any byte.
 - The time limits: ten idle minutes, which don't run while a client waits for an answer, 30 s partway
-  through a line or an upload, and a minute without reading. These use a simulated clock.
+  through a line or an upload, and ten minutes without reading. These use a simulated clock.
+- That shorter pauses in reading lose nothing, however the input ends. slow/pauses.stet also tries them
+  on the real clock, and is run by hand.
 - A full server, and a shutdown with calls or an upload open. test/shutdown.stet also stops the built
   server in the middle of its searches.
 - That the largest numbers don't overflow in a search or in its flow's check, which is also checked at

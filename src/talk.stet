@@ -3,6 +3,7 @@
 import net
 import tasks
 import server/listener { Connection }
+import ./delivery { is_broken_off }
 import ./grid { Column }
 import ./model { Block, Header, Model, Price, Upload, Wall }
 import ./protocol { BadLine, max_line_size }
@@ -24,6 +25,7 @@ const never_woken = tasks.Notify.new()
 pub const options: listener.Options = listener.Options {
   idle_timeout,
   read_timeout: 30s,
+  write_timeout: delivery.max_pause,
   shutdown_timeout: 4s,
   files_per_connection: 0,
   memory_per_connection: 160 << 20,
@@ -89,6 +91,8 @@ pub fn handle_connection(edit connection: Connection) {
     Connection.send,
     Connection.flush,
     Net.peek,
+    delivery.wait_unless_input,
+    delivery.wait_to_close,
   ]
 
   // It goes on to that model's calls, and keeps them all in one study.
@@ -112,8 +116,18 @@ pub fn handle_connection(edit connection: Connection) {
     connection.send(protocol.ready_reply(model))
     var study = Study(model)
     answer_calls(edit connection, edit input, edit study)
-  } catch BadLine(bad) {
-    connection.send(protocol.error_reply(input.line_number, bad))
+  } catch end {
+    match end {
+      BadLine(bad) => {
+        connection.send(protocol.error_reply(input.line_number, bad))
+        connection.flush()
+        delivery.wait_to_close(connection.socket)
+      }
+      listener.EndReason(reason) => {
+        if reason is not :aborted { delivery.wait_to_close(connection.socket) }
+        fail reason
+      }
+    }
   }
 }
 
@@ -210,7 +224,8 @@ fn open_calls(edit connection: Connection, edit input: Input, edit study: Study)
 
 fn next_call(edit connection: Connection, edit input: Input, has_open_calls: Bool) -> Text? {
   // It returns the line that the listener gave it, if there was one.
-  claim Input.next.calls.size + Input.next_if_arrived.calls.size == 1
+  claim delivery.wait_unless_input failed _
+    or Input.next.calls.size + Input.next_if_arrived.calls.size == 1
   claim Connection.read_line.calls.size <= 1
   claim Connection.read_line_or.calls.size <= 1
   claim if Connection.read_line failed _ or Connection.read_line_or failed _ { fails }
@@ -225,6 +240,7 @@ fn next_call(edit connection: Connection, edit input: Input, has_open_calls: Boo
   } else {
     connection.idle_timeout = idle_timeout
     connection.mark_idle()
+    delivery.wait_unless_input(edit connection)  // Nor is one that's still being sent answers.
     input.next(edit connection)
   }
 }
@@ -255,12 +271,8 @@ fn answer_round(edit connection: Connection, edit study: Study) {
   claim before Study.run_round(_, _) { Connection.flush returned _ }
 
   connection.flush()
-  if is_broken_off(connection) { fail listener.EndReason.aborted }
+  if is_broken_off(connection.socket) { fail listener.EndReason.aborted }
   for answer in study.run_round(round_effort) { connection.send(protocol.pit_reply(answer)) }
-}
-
-fn is_broken_off(connection: Connection) -> Bool {
-  tasks.is_canceled() or Net.peek(connection.socket) is :broken
 }
 
 // The listener calls this whenever a connection ends, unless handle_connection returned normally.
