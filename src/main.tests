@@ -779,6 +779,28 @@ test "a shutdown partway through a line or an upload is reported" with scenarios
   })
 }
 
+const one_block = "model 1 1 1 spread 1 mining 1 milling 0\nblock 0 0 0 1 1\nend\n"
+const one_block_pit = "pit 10.00 tonnes 1 value 9.00 searched 1\n1\n"
+
+// Like with_server, for a scene that sends the server signals.
+fn with_process(scenario: fn(scenarios.HostProcess)) {
+  scenarios.run(main, autostart: false, () => {
+    server = scenarios.start_command("--listen 127.0.0.1:8090")
+    wait(1s)
+    scenario(server)
+  })
+}
+
+test "the server carries on after SIGHUP" with scenarios {
+  with_process(server => {
+    expect send("a", one_block) == "ready 1\n"
+    server.signal(:hup)
+    server.signal(:hup)
+    expect send("a", "price 10\n") == one_block_pit
+    expect send("b", one_block + "price 10\n") == "ready 1\n" + one_block_pit
+  })
+}
+
 // The real server has room for as many clients as fit in memory, and a scene's memory has no limit.
 fn serve_one_client() -> u8 {
   _ = listener.serve(
