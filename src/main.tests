@@ -1,6 +1,7 @@
 // These tests run the real main on a simulated network and clock.
 import decimal
 import tasks
+import unix
 import server/scenarios { checkpoint, close, send_sigterm, wait, write_bytes }
 import ./client { Client, Heard }
 import ./send_queue { BytesRead, Tally, WithSendQueue }
@@ -798,6 +799,34 @@ test "the server carries on after SIGHUP" with scenarios {
     server.signal(:hup)
     expect send("a", "price 10\n") == one_block_pit
     expect send("b", one_block + "price 10\n") == "ready 1\n" + one_block_pit
+  })
+}
+
+fn any_signal() -> unix.SignalKind { each(:hup, :term, :int) }
+
+// These come close together, since a Ctrl-C later in a shutdown kills the server outright.
+test "signals cut no calls off unseen, and only SIGTERM and Ctrl-C stop the server" with scenarios {
+  set_time_limit(120s)
+  with_process(server => {
+    caller = Client(many_calls)
+    caller.stop_sending()
+    signals = [any_signal(), any_signal()]
+    for signal in signals {
+      wait(100ms)
+      server.signal(signal)
+    }
+
+    is_stopping = signals != [:hup, :hup]
+    is_late = each(false, true)
+    if is_late { wait(5s) }
+    heard = caller.listen()
+    if is_stopping and is_late {
+      expect heard.state == :reset
+    } else {
+      expect heard.state == :closed and heard.text.count("pit") == 100
+    }
+
+    expect server.wait_for_exit(5s) == if is_stopping { some(0) } else { none }
   })
 }
 

@@ -1,4 +1,6 @@
-// Stops the built server in the middle of its searches, which a scene can't do.
+// Stops the built server, or closes its terminal, in the middle of its searches, which a scene
+// can't do.
+import exec
 import random
 import tasks
 import ./harness { Heard, listen }
@@ -11,6 +13,33 @@ fn main() {
   // These take most of a minute on four cores.
   long = stop_during(scattered_ore(side: 100) + calls(500))
   if not long.was_reset { panic("a connection with open calls wasn't reset") }
+
+  check_closed_terminal()
+}
+
+// The system sends SIGHUP, and from then on the server's writes to its log fail.
+fn check_closed_terminal() {
+  server = harness.start(exec.Start {
+    output: :terminal,
+    error: :terminal,
+    input_permit: exec.any_input(),
+  })
+
+  request = scattered_ore(side: 30) + calls(8)
+  early = harness.send(request)
+  Net.shutdown(early)
+  first = early.next() else panic("the model got no reply")
+
+  Net.close(Exec.stream(server, :output) else panic("the server has a terminal"))
+  check_answered(listen(early, first))
+  late = harness.send(request)
+  Net.shutdown(late)
+  check_answered(listen(late))
+  harness.stop(server)
+}
+
+fn check_answered(heard: Heard) {
+  if heard.was_reset or heard.text.count("pit") != 8 { panic("a closed terminal cut calls off") }
 }
 
 // Scattered ore under the widest cone is the slowest kind to search.
