@@ -96,9 +96,12 @@ because the client's machine only reports what's been read in steps, of up to ab
 at least that much in every ten minutes, which is 600 bytes a second. Answers that have reached that
 machine count as read.
 
-A shutdown gives open calls about three seconds. A connection whose calls are then cut off is reset,
-with no error line, so that it can't be taken for one that was answered in full. Any other gets
-`error WHY`, unless it has already closed its sending side.
+SIGTERM or Ctrl-C shuts the server down, and gives open calls about three seconds. A connection whose
+calls are then cut off is reset, with no error line, so that it can't be taken for one that was
+answered in full. Any other gets `error WHY`, unless it has already closed its sending side.
+
+The server carries on after SIGHUP, even if its terminal has gone. SIGKILL ends it with no warning, as
+Ctrl-C does during a shutdown. A client can then only tell that it was cut off by counting its answers.
 
 A call has no time limit. There's no quota or eviction either, since the server is for one trusted
 team. Each connection is allowed the memory of the largest model, so 24 GB holds 75 of them. Only a
@@ -183,8 +186,8 @@ do they say that a connection is broken off only for the reasons above, or that 
   through a line or an upload, and ten minutes without reading. These use a simulated clock.
 - That shorter pauses in reading lose nothing, however the input ends. slow/pauses.stet also tries them
   on the real clock, and is run by hand.
-- A full server, and a shutdown with calls or an upload open. test/shutdown.stet also stops the built
-  server in the middle of its searches.
+- A full server, SIGHUP, and a shutdown with calls or an upload open. test/shutdown.stet also stops the
+  built server, and closes its terminal, in the middle of its work.
 - That the largest numbers don't overflow in a search or in its flow's check, which is also checked at
   run time. test/run.stet sends them, and the largest models, through the built server.
 

@@ -4,6 +4,7 @@
 
 import cli
 import net
+import sockets
 import tasks
 import server/listener
 import ./talk
@@ -15,7 +16,14 @@ data Options is cli.Cli {
 // The exit code is 2 for a bad option, and 1 for any other failure.
 fn main() {
   Options { listen: address } = cli.read<Options>("pits")
-  has_listened = listener.serve(
+
+  // Nothing is saved, so closing the server's terminal mustn't take everyone's models with it.
+  has_listened = sockets.ignore_signals([:hup], () => serve(address))
+  if not has_listened { tasks.quit(1) }
+}
+
+fn serve(address: net.Address) -> Bool {
+  listener.serve(
     address.host,
     address.port,
     talk.options,
@@ -23,5 +31,4 @@ fn main() {
     connection => talk.handle_connection(edit connection),
     talk.send_goodbye,
   )
-  if not has_listened { tasks.quit(1) }
 }
