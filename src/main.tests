@@ -30,6 +30,9 @@ fn large_pit(searched: Int) -> Text {
   "pit 30.01 tonnes 600 value 801.20 searched {searched}\n1 2 2 1 0\n"
 }
 
+const one_block = "model 1 1 1 spread 1 mining 1 milling 0\nblock 0 0 0 1 1\nend\n"
+const one_block_pit = "pit 10.00 tonnes 1 value 9.00 searched 1\n1\n"
+
 fn with_server(scenario: fn()) {
   scenarios.run(main, settings: ["--listen", "127.0.0.1:8090"], scenario)
 }
@@ -470,6 +473,16 @@ test "the call after the last that's allowed is refused, and all the others answ
   })
 }
 
+test "each repeat of a price gets a whole answer, and counts as a call" with scenarios {
+  with_server(() => {
+    heard = send_only(one_block + "price 10\n".repeat(501))
+    expect heard.replace("searched 0", "searched 1")  // A repeat may give either.
+      == "ready 1\n"
+        + one_block_pit.repeat(500)
+        + "error line 504: a connection may open at most 500 calls\n"
+  })
+}
+
 test "a last call with no newline is refused, after the others are answered" with scenarios {
   with_server(() => {
     expect send_only(section + "price 30\nprice 2")
@@ -779,9 +792,6 @@ test "a shutdown partway through a line or an upload is reported" with scenarios
     expect caller.listen() == Heard { text: stopping_goodbye, state: :closed }
   })
 }
-
-const one_block = "model 1 1 1 spread 1 mining 1 milling 0\nblock 0 0 0 1 1\nend\n"
-const one_block_pit = "pit 10.00 tonnes 1 value 9.00 searched 1\n1\n"
 
 // Like with_server, for a scene that sends the server signals.
 fn with_process(scenario: fn(scenarios.HostProcess)) {

@@ -89,3 +89,11 @@ test "a price that's been answered needs no search" {
   study.open(7)
   expect study.run_round(1) == [Answer { pit: first[0].pit, searched: 0 }]
 }
+
+test "four calls at a slow price don't hold up a quick one" {
+  var study = Study(deposit())
+  for _ in 0..4 { study.open(7) }
+  expect study.run_round(100).is_empty()
+  study.open(0)
+  expect study.run_round(100).map(answer => answer.pit.price) == [0]
+}
