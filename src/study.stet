@@ -22,6 +22,9 @@ pub unique type Study {
 }
   claim every pit in @finished { pit.is_right_for(@model) }
 
+  // However often a price is asked, it never takes more than one of the places for searches.
+  claim every price: Price { @running.count(each => each.price == price) <= 1 }
+
 // A call gets its search in its first round.
 type Call { price: Price, search: Frozen<Search>? = none }
 
@@ -84,6 +87,9 @@ pub fn Study.run_round(edit self, effort: Int) -> List<Answer> {
   claim every price: Price {
     (old self).owed(price) == @owed(price) + result.count(answer => answer.pit.price == price)
   }
+
+  // No call is left waiting for a pit that has just been found.
+  claim every answer in result { @owed(answer.pit.price) == 0 }
 
   while @running.size < max_running and not @waiting.is_empty() {
     invariant every price: Price { @owed(price) == (old self).owed(price) }

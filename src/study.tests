@@ -97,3 +97,34 @@ test "four calls at a slow price don't hold up a quick one" {
   study.open(0)
   expect study.run_round(100).map(answer => answer.pit.price) == [0]
 }
+
+type Repeats = Int where 0 <= it <= 5
+type Turns = List<(SmallPrice, Repeats, u8?)> where it.size <= 30
+
+test "repeating an open price doesn't change the round in which any pit is found" (
+  seed: u32,
+  turns: Turns,
+) {
+  model = random_model(Grid { width: 5, length: 3, benches: 4 }, 1, seed)
+  var plain = Study(model), repeating = Study(model), open_prices = Set<Price>()
+  for (dollars, repeats, effort) in turns {
+    if open_prices.add(Price(dollars)) { plain.open(Price(dollars)) }
+    for _ in 0..=repeats { repeating.open(Price(dollars)) }
+    if effort is some(blocks) {
+      for pit in same_round(edit plain, edit repeating, Int(blocks)) {
+        open_prices.swap_remove(pit.price)
+      }
+    }
+  }
+
+  while plain.has_open_calls() { _ = same_round(edit plain, edit repeating, 50) }
+  expect not repeating.has_open_calls()
+}
+
+fn same_round(edit a: Study, edit b: Study, effort: Int) -> List<Pit> {
+  pits = a.run_round(effort).map(answer => answer.pit)
+  var others = b.run_round(effort).map(answer => answer.pit)
+  others.dedup()
+  expect others == pits
+  pits
+}
