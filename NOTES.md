@@ -11,7 +11,7 @@ None.
 3. A higher price's pit contains every lower price's pit.
 4. A pit's value and tonnage are the exact sums over the blocks inside its outline.
 5. My other calls can make an answer come sooner, but never change it.
-6. Each call that I open is answered once, from my own model.
+6. Each call that I open is answered once, from my own model, however often I repeat its price.
 7. If my input is cut short, I'm told so, and the part of a line that arrived is never acted on.
 8. Making a wall flatter never makes the pit at any price worth more.
 9. No walls that are allowed overflow a number, or run my connection out of memory.
@@ -25,7 +25,7 @@ None.
 - A client that closes without having sent anything gets no reply.
 - A `wall` or `keep` line that's misspelled gets the error for an unknown line, which gives each
   line's form.
-- A price that's asked twice is answered twice, and counts twice toward the connection's calls.
+- The answers to calls that shared a search are sent one after another, with no others between them.
 - A line may end in LF or CR LF, and has at most 256 bytes. A blank line is a bad line.
 - Words are separated by any spaces or tabs. A number may have a sign and leading zeros. A price, a
   cost or a spread may also have an exponent, or zeros past its second decimal place.

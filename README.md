@@ -85,6 +85,10 @@ outline. That's a line for each Y, which gives the number of benches dug at each
 is how many blocks the other calls' pits had left to search, and is the only part that depends on
 them.
 
+Calls that are open at the same price share one search, and get the same answer. Each still counts
+toward the 500. A connection searches four prices at a time, so four slow calls at different prices
+may hold up a fifth.
+
 A bad line gets `error line NUMBER: WHY` once the open calls are answered, and closes the
 connection. So does input that's cut short, by ending partway through a line or before the upload's
 `end`. Every line needs its newline, even the last, since `price 2` could be the start of `price 25`.
@@ -111,7 +115,7 @@ client that hasn't sent its first line within 5 s can lose its place to a newcom
 - src/cone.stet says what's in a block's cone, and finds the steps from each bench that a search needs.
 - src/search.stet, src/forest.stet and src/root_queues.stet find a maximum flow by Hochbaum's
   pseudoflow algorithm. To a search, kept rock costs more than any model is worth.
-- src/study.stet runs four searches at a time, in rounds. Between rounds it narrows each to the
+- src/study.stet runs a connection's searches in rounds. Between rounds it narrows each to the
   blocks between the nearest finished pits (src/bounds.stet), and keeps the flow among those.
 - src/pit.stet checks each search's pit against its flow before it's sent or narrows anything.
 - src/talk.stet handles a connection, and src/protocol.stet reads and writes its lines.
@@ -159,6 +163,8 @@ A pit that passes is proved to keep these rules, for the model that its own conn
 - A reply spells out its pit's price, tonnage, value and depths exactly.
 - After the upload, no line that's been read is skipped, changed or acted on twice.
 - Each price that's accepted opens one call, and no call is answered twice or at another price.
+- A connection never runs two searches at once for one price, and a pit that's found answers all of its
+  open calls at that price.
 - A connection's open calls are all answered before it ends, unless it's broken off. That happens if
   the client is lost or holds up its answers for ten minutes, if a shutdown runs out of time, or at a
   resource limit or a panic.
@@ -174,7 +180,8 @@ do they say that a connection is broken off only for the reasons above, or that 
 **Only tested.**
 - That searches finish and pass the check. They're compared with trying every set of blocks, and with
   the graph library's maximum flow, with and without walls and kept columns.
-- That finished pits really do shrink the other searches.
+- That finished pits really do shrink the other searches, and that repeating an open price delays no
+  other search.
 - That the limits on numbers and lines are as documented.
 - That the calls' bytes are cut into the right lines, however they were split.
 - That a lost client's place goes to the next, and that a search's memory is in proportion to its

@@ -599,7 +599,8 @@ test "an upload may take any time, if it's never silent for 30 s" with scenarios
 
 // Work takes no time in a scene, so calls only stay open while their client is slow to read. These
 // have answers of about 2 KB, and the server waits once 64 KB are unread.
-const many_calls = "model 250 4 1 spread 1 mining 1 milling 1\nend\n" + "price 1\n".repeat(100)
+const many_calls = "model 250 4 1 spread 1 mining 1 milling 1\nend\n"
+  + List.filled_by(100, cents => "price 1.{cents.zero_pad(2)}\n").join("")
 
 test "a client that's waiting for an answer isn't idle" with scenarios {
   with_server(() => {
@@ -611,7 +612,7 @@ test "a client that's waiting for an answer isn't idle" with scenarios {
     }
 
     rest = caller.listen()
-    expect (text + rest.text).count("pit 1.00") == 100
+    expect (text + rest.text).count("pit 1.") == 100
     expect rest.state == :open
 
     // Its ten minutes begin at the last answer.
@@ -642,7 +643,7 @@ test "a call that's made while others are open is answered, and one that's cut s
     caller.send("price 2\nprice 3")
     caller.stop_sending()
     heard = caller.listen()
-    expect ["pit", "pit 1.00", "pit 2.00"].map(start => heard.text.count(start)) == [101, 100, 1]
+    expect ["pit", "pit 1.", "pit 2.00"].map(start => heard.text.count(start)) == [101, 100, 1]
     expect heard.text.ends_with(" 0\nerror line 104: the input ended partway through a line\n")
     expect heard.state == :closed
   })
@@ -763,7 +764,7 @@ test "a shutdown lets open calls finish for three seconds" with scenarios {
       },
     )
 
-    expect heard.text.count("pit 1.00") == 100
+    expect heard.text.count("pit 1.") == 100
     expect heard.text.ends_with(if is_sending { " 0\n" + stopping_goodbye } else { " 0\n" })
     expect heard.state == :closed
     expect since.exit_codes() == [0]

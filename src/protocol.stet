@@ -147,7 +147,7 @@ pub fn pit_reply(answer: Answer) -> Text {
 fn totals_line(answer: Answer) -> Text {
   claim wire.says_totals(result, answer) and not result.has('\n')
 
-  Answer { pit, searched } = answer
+  Answer { pit, searched, call_count: _ } = answer
   line_of([
     "pit",
     "{pit.price}",

@@ -1,7 +1,8 @@
 // One model, and all the calls that have been opened on it.
 //
 // The work goes in rounds. In each, a few searches are narrowed by the pits that have been found so
-// far, and then advance side by side on the helper threads.
+// far, and then advance side by side on the helper threads. All the calls that are open at one
+// price share its search.
 import cores
 import ./bounds { Bounds }
 import ./model { Model, Price }
@@ -16,32 +17,38 @@ const max_running = 4
 // It's unique because going back to a copy would lose calls, or answer them again.
 pub unique type Study {
   pub readonly model: Model,
-  waiting: List<Price> = [],  // in rising order
-  running: List<Call> = [],
+  call_count: Int = 0,
+  unanswered: List<Price> = [],  // one for each open call, in rising order
+  running: List<Job> = [],
   finished: List<Pit> = [],
 }
   claim every pit in @finished { pit.is_right_for(@model) }
 
   // However often a price is asked, it never takes more than one of the places for searches.
-  claim every price: Price { @running.count(each => each.price == price) <= 1 }
+  claim every price: Price { @running.count(job => job.price == price) <= 1 }
 
-// A call gets its search in its first round.
-type Call { price: Price, search: Frozen<Search>? = none }
+// The work on one price. It gets its search in its first round.
+type Job { price: Price, search: Frozen<Search>? = none }
 
-// `searched` is the number of blocks that other calls' pits had left undecided at the end.
-pub data Answer { pit: Pit, searched: Size }
+pub data Answer {
+  pit: Pit,
+  searched: Size,    // how many blocks other calls' pits had left undecided at the end
+  call_count: Size,  // how many calls it answers
+}
 
-type Progress = paused(Frozen<Search>) | found(Answer)
+type Progress = paused(Frozen<Search>) | found(Pit, searched: Size)
 
 pub data TooManyCalls {}
 
 // The number of calls at this price that haven't been answered.
-pub spec fn Study.owed(self, price: Price) -> Int {
-  @waiting.count(other => other == price) + @running.count(call => call.price == price)
-}
+pub spec fn Study.owed(self, price: Price) -> Int { @unanswered.count(other => other == price) }
 
 // The number of calls that have been opened, whether or not they've been answered.
-pub spec fn Study.opened(self) -> Int { @waiting.size + @running.size + @finished.size }
+pub spec fn Study.opened(self) -> Int { @call_count }
+
+spec fn calls_answered(answers: [Answer], price: Price) -> Int {
+  answers.sum(answer => if answer.pit.price == price { answer.call_count } else { 0 })
+}
 
 pub fn Study.new(take model: Model) -> Study {
   claim result.model == model and result.opened() == 0
@@ -59,9 +66,8 @@ pub fn Study.has_open_calls(self) -> Bool {
     any price: Price { @owed(price) > 0 }
   }
 
-  prove if not @waiting.is_empty() { @owed(@waiting[0]) > 0 }
-  prove if not @running.is_empty() { @owed(@running[0].price) > 0 }
-  not @waiting.is_empty() or not @running.is_empty()
+  prove if not @unanswered.is_empty() { @owed(@unanswered[0]) > 0 }
+  not @unanswered.is_empty()
 }
 
 pub fn Study.open(edit self, price: Price) {
@@ -74,8 +80,9 @@ pub fn Study.open(edit self, price: Price) {
   claim succeeds == ((old self).opened() < 500)
   claim @opened() == (old self).opened() + Int(succeeds)
 
-  if @waiting.size + @running.size + @finished.size >= max_calls { fail TooManyCalls {} }
-  @waiting.insert(@waiting.partition_point(other => other <= price), price)
+  if @call_count >= max_calls { fail TooManyCalls {} }
+  @call_count += 1
+  @unanswered.insert(@unanswered.partition_point(other => other <= price), price)
 }
 
 // Gives each running search about `effort` blocks to look at, and returns those that finish.
@@ -85,32 +92,40 @@ pub fn Study.run_round(edit self, effort: Int) -> List<Answer> {
 
   // A call stops being owed only by being answered, and nothing is answered that wasn't owed.
   claim every price: Price {
-    (old self).owed(price) == @owed(price) + result.count(answer => answer.pit.price == price)
+    (old self).owed(price) == @owed(price) + calls_answered(result, price)
   }
 
   // No call is left waiting for a pit that has just been found.
   claim every answer in result { @owed(answer.pit.price) == 0 }
 
-  while @running.size < max_running and not @waiting.is_empty() {
-    invariant every price: Price { @owed(price) == (old self).owed(price) }
-
-    @running.push(Call { price: @waiting.remove(@next_to_start()) })
+  while @running.size < max_running and @next_to_start() is some(price) {
+    @running.push(Job { price })
   }
 
-  progress = cores.map(@running, call => @advance(call, effort))
+  progress = cores.map(@running, job => @advance(job, effort))
 
-  var answers = List<Answer>(), unfinished = List<Call>()
-  for index, call in @running {
-    invariant unfinished.size + answers.size == index
+  var answers = List<Answer>(), unfinished = List<Job>()
+  for index, job in @running {
     invariant every price: Price {
-      @running[..index].count(each => each.price == price)
-        == unfinished.count(each => each.price == price)
-          + answers.count(answer => answer.pit.price == price)
+      (old self).owed(price) == @owed(price) + calls_answered(answers, price)
+    }
+
+    invariant every price: Price {
+      unfinished.count(each => each.price == price)
+        <= @running[..index].count(each => each.price == price)
     }
 
     match progress[index] {
-      :paused(search) => unfinished.push(Call { price: call.price, search })
-      :found(answer) => answers.push(answer)
+      :paused(search) => unfinished.push(Job { price: job.price, search })
+      :found(pit, searched) => {
+        answers.push(Answer {
+          pit,
+          searched,
+          call_count: @unanswered.count(price => price == job.price),
+        })
+
+        @unanswered.retain(price => price != job.price)
+      }
     }
   }
 
@@ -119,31 +134,33 @@ pub fn Study.run_round(edit self, effort: Int) -> List<Answer> {
   answers
 }
 
-// The calls that have started cut the waiting ones into runs. This picks the middle of the longest
+// The prices that have started cut the waiting ones into runs. This picks the middle of the longest
 // run, whose answer narrows the most others.
-fn Study.next_to_start(self) -> Size {
-  started = @running.map(call => call.price) + @finished.map(pit => pit.price)
-  runs = @waiting.chunks_by(price => started.count(other => other < price)).list()
-  longest = runs.find_max_by(run => run.size) else panic("a call is waiting")
-  runs[..longest].sum(run => run.size) + runs[longest].size / 2
+fn Study.next_to_start(self) -> Price? {
+  claim if result is some(price) { @running.count(job => job.price == price) == 0 }
+
+  var waiting = @unanswered.filter(price => not @running.any(job => job.price == price))
+  waiting.dedup()
+  started = @running.map(job => job.price) + @finished.map(pit => pit.price)
+  runs = waiting.chunks_by(price => started.count(other => other < price)).list()
+  longest = try runs.find_max_by(run => run.size)
+  waiting[runs[..longest].sum(run => run.size) + runs[longest].size / 2]
 }
 
-fn Study.advance(self, call: Call, effort: Int) -> Progress {
-  claim if result is :found(answer) {
-    answer.pit.price == call.price and answer.pit.is_right_for(@model)
-  }
+fn Study.advance(self, job: Job, effort: Int) -> Progress {
+  claim if result is :found(found, _) { found.price == job.price and found.is_right_for(@model) }
 
-  bounds = Bounds(@model, call.price, @finished)
-  var search = if call.search is some(paused) {
+  bounds = Bounds(@model, job.price, @finished)
+  var search = if job.search is some(paused) {
     paused.value
   } else {
-    Search(@model, call.price, bounds)
+    Search(@model, job.price, bounds)
   }
 
   search.narrow(@model, bounds)
   if not search.advance(@model, effort) { return :paused(Frozen.of(search)) }
 
-  found = pit.certify(@model, call.price, bounds, search.proposal(@model, bounds))
+  found = pit.certify(@model, job.price, bounds, search.proposal(@model, bounds))
     else panic("a search ended with a pit that its flow doesn't support")
-  :found(Answer { pit: found, searched: search.undecided.size })
+  :found(found, search.undecided.size)
 }

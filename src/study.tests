@@ -39,7 +39,9 @@ test "however calls and rounds interleave, each call gets its own best pit, once
   }
 
   answers.append(run_to_end(edit study, 50))
-  pits = answers.map(answer => answer.pit).sorted_by(pit => pit.price)
+  pits = answers
+    .flat_map(answer => List.filled(answer.call_count, answer.pit))
+    .sorted_by(pit => pit.price)
   expect pits.map(pit => pit.price) == asked.sorted()
 
   // Answers at one price have to be the same, so just one of each is left to check.
@@ -66,7 +68,7 @@ test "a finished call narrows a search that's already running" {
   study.open(40)
   study.open(5)
   expect study.run_round(100).is_empty()
-  expect study.running.map(call => call.search?.undecided.size) == [864, 864]
+  expect study.running.map(job => job.search?.undecided.size) == [864, 864]
 
   [first, second] = run_to_end(edit study, 100) else panic("there are two answers")
   first_size = model.blocks.count(block => first.pit.outline.holds(block.at))
@@ -79,7 +81,7 @@ test "calls start in the order that halves the others" {
   var study = Study(deposit())
   for dollars in 1..=15 { study.open(Price(dollars)) }
   _ = study.run_round(1)
-  expect study.running.map(call => call.price) == [8, 4, 12, 2]
+  expect study.running.map(job => job.price) == [8, 4, 12, 2]
 }
 
 test "a price that's been answered needs no search" {
@@ -87,7 +89,7 @@ test "a price that's been answered needs no search" {
   study.open(7)
   first = run_to_end(edit study, 1000)
   study.open(7)
-  expect study.run_round(1) == [Answer { pit: first[0].pit, searched: 0 }]
+  expect study.run_round(1) == [Answer { pit: first[0].pit, searched: 0, call_count: 1 }]
 }
 
 test "four calls at a slow price don't hold up a quick one" {
@@ -123,8 +125,6 @@ test "repeating an open price doesn't change the round in which any pit is found
 
 fn same_round(edit a: Study, edit b: Study, effort: Int) -> List<Pit> {
   pits = a.run_round(effort).map(answer => answer.pit)
-  var others = b.run_round(effort).map(answer => answer.pit)
-  others.dedup()
-  expect others == pits
+  expect b.run_round(effort).map(answer => answer.pit) == pits
   pits
 }

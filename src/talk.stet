@@ -105,7 +105,8 @@ pub fn handle_connection(edit connection: Connection) {
   claim never uses next_call except [open_calls]
   claim never uses Study.open except [open_calls]
   claim never uses Study.run_round except [answer_round]
-  claim never uses protocol.pit_reply except [answer_round]
+  claim never uses protocol.pit_reply except [send_answer]
+  claim never uses send_answer except [answer_round]
 
   var input = Input {}
   connection.mark_idle()
@@ -248,15 +249,16 @@ fn next_call(edit connection: Connection, edit input: Input, has_open_calls: Boo
 fn answer_round(edit connection: Connection, edit study: Study) {
   // Each of the round's answers is sent, once.
   claim Study.run_round.calls.size <= 1
-  claim before Connection.send(_, reply) {
-    last Study.run_round returned answers
-      and answers.get(Connection.send.calls.size) is some(answer)
-      and wire.says_answer(reply, answer)
+  claim never uses Connection.send except [send_answer]
+  claim before send_answer(_, answer) {
+    last Study.run_round returned answers and answers.get(send_answer.calls.size) == answer
   }
 
   claim if succeeds {
-    last Study.run_round returned answers and Connection.send.calls.size == answers.size
+    last Study.run_round returned answers and send_answer.calls.size == answers.size
   }
+
+  claim if send_answer failed _ { fails }
 
   // No round starts for a client that's known to be lost, or once a shutdown's time has run out.
   claim before Study.run_round(_, _) { last Net.peek returned state and state != :broken }
@@ -272,7 +274,20 @@ fn answer_round(edit connection: Connection, edit study: Study) {
 
   connection.flush()
   if is_broken_off(connection.socket) { fail listener.EndReason.aborted }
-  for answer in study.run_round(round_effort) { connection.send(protocol.pit_reply(answer)) }
+  for answer in study.run_round(round_effort) { send_answer(edit connection, answer) }
+}
+
+fn send_answer(edit connection: Connection, answer: Answer) {
+  proved require every row in answer.pit.outline.rows { not row.is_empty() }
+
+  // Each of its calls gets a whole reply.
+  claim before Connection.send(_, sent) { wire.says_answer(sent, answer) }
+  claim before Connection.send(_, _) { Connection.send.calls.size < answer.call_count }
+  claim if succeeds { Connection.send.calls.size == answer.call_count }
+  claim fails == (Connection.send failed _)
+
+  reply = protocol.pit_reply(answer)
+  for _ in 0..answer.call_count { connection.send(reply) }
 }
 
 // The listener calls this whenever a connection ends, unless handle_connection returned normally.
