@@ -1,12 +1,56 @@
 // Checks that slow work on the built server doesn't hold up quick calls. Work takes no time in a
 // scene.
+import net
 import tasks
 import ./harness { listen }
 
 fn main() {
   server = harness.start()
+  check_served_during([harness.awkward_upload])
   check_repeated_price()
   harness.stop(server)
+}
+
+// Clients with one block keep calling, until the uploads are accepted on other connections.
+fn check_served_during(uploads: [Text]) {
+  tasks.cancel_when(
+    () => tasks.each_index(uploads.size, i => {
+      _ = tasks.sleep(100ms * (i + 1))
+      if read_lines(harness.send(uploads[i]), 1) != "ready 250000\n" {
+        panic("an upload was refused")
+      }
+    }),
+    () => {
+      while not tasks.is_canceled() { tasks.uncanceled(2m, () => check_quick_calls()) }
+    },
+  )
+}
+
+fn check_quick_calls() {
+  client = harness.send("") catch _ { panic("the server is listening") }
+  upload = "model 1 1 1 spread 1 mining 1 milling 0\nblock 0 0 0 1 1\nend\n"
+  check_quick_reply(client, upload, "ready 1\n", line_count: 1)
+  for _ in 0..400 {
+    check_quick_reply(client, "price 10\n", "pit 10.00 tonnes 1 value 9.00 ", line_count: 2)
+    _ = tasks.sleep(5ms)
+  }
+}
+
+fn check_quick_reply(client: net.Conn, request: Str, start: Str, line_count: Size) {
+  asked = Clock.monotonic()
+  _ = Net.write(client, request)
+  if not read_lines(client, line_count).starts_with(start) { panic("a quick reply is wrong") }
+  waited = Clock.monotonic() - asked
+  if waited > 250ms { panic("an upload held up another client for {waited}") }
+}
+
+fn read_lines(client: net.Conn, count: Size) -> Text {
+  var received = List<u8>()
+  while received.count(byte => byte == '\n') < count {
+    if Net.read(client, edit received, 4096) is not :ok(_) { panic("a reply was cut off") }
+  }
+
+  received.utf8_lossy()
 }
 
 // This vein takes about 20 s to search at 10.00.

@@ -3,6 +3,10 @@ import exec
 import net
 import settings
 
+// These walls take over a second to accept.
+pub const awkward_upload = "model 20 50 250 spread 1 mining 1 milling 0\n"
+  + "wall 1 249 north 0.99 east 3.59 south 0.99 west 3.59\nend\n"
+
 pub data Heard { text: Text, was_reset: Bool }
 
 pub fn server_port() -> net.Port { settings.port("PORT") else panic("PORT isn't set") }

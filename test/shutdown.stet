@@ -1,4 +1,4 @@
-// Stops the built server, or closes its terminal, in the middle of its searches, which a scene
+// Stops the built server, or closes its terminal, in the middle of its work, which a scene
 // can't do.
 import exec
 import random
@@ -14,7 +14,19 @@ fn main() {
   long = stop_during(scattered_ore(side: 100) + calls(500))
   if not long.was_reset { panic("a connection with open calls wasn't reset") }
 
+  check_stop_during_upload()
   check_closed_terminal()
+}
+
+fn check_stop_during_upload() {
+  server = harness.start()
+  client = harness.send(harness.awkward_upload)
+  _ = tasks.sleep(300ms)
+  (_, heard) = tasks.all(() => harness.stop(server), () => listen(client))
+  if heard.was_reset
+      or heard.text.trim_prefix("ready 250000\n") != "error the server is stopping\n" {
+    panic("an upload got no goodbye")
+  }
 }
 
 // The system sends SIGHUP, and from then on the server's writes to its log fail.
