@@ -1,15 +1,39 @@
 // Checks that slow work on the built server doesn't hold up quick calls. Work takes no time in a
 // scene.
+import decimal
 import net
+import random
 import tasks
 import ./harness { listen }
 
 fn main() {
   server = harness.start()
   check_served_during([harness.awkward_upload])
+  check_served_during(drawn_uploads())
   check_repeated_price()
   harness.stop(server)
 }
+
+// The largest models, from the widest to the deepest, each with no wall, with one, and with one on
+// every bench.
+fn drawn_uploads() -> List<Text> {
+  var rng = random.new(1), uploads = List<Text>()
+  for (width, length, benches) in [(250, 250, 4), (100, 100, 25), (50, 50, 100), (25, 40, 250)] {
+    header = "model {width} {length} {benches} spread {draw_spread(edit rng)} mining 1 milling 0\n"
+    one_wall = draw_wall(edit rng, 1, benches - 1)
+    all_walls = List.filled_by(benches, bench => draw_wall(edit rng, bench, bench)).join("")
+    for walls in ["", one_wall, all_walls] { uploads.push("{header}{walls}end\n") }
+  }
+
+  uploads
+}
+
+fn draw_wall(edit rng: random.Rng, first: Int, last: Int) -> Text {
+  sides = ["north", "east", "south", "west"].map(side => "{side} {draw_spread(edit rng)}")
+  "wall {first} {last} {sides.join(" ")}\n"
+}
+
+fn draw_spread(edit rng: random.Rng) -> Text { decimal.text(1 + rng.below(400), 2) }
 
 // Clients with one block keep calling, until the uploads are accepted on other connections.
 fn check_served_during(uploads: [Text]) {
