@@ -131,7 +131,7 @@ rises evenly from side to side. The most memory that a connection took was about
 With three `wall` lines, 40 prices for an ore body in 250,000 blocks took 1 s. The slowest walls tried
 have spreads of 0.99 north and south, and nearly 4 east and west. They made that 6 s, and eight prices
 on scattered ore in 50 × 50 × 100 blocks took 97 s. On 250 benches, accepting the model then takes
-about a second, during which other connections wait.
+over a second, during which other connections go on being served.
 
 With a road across the middle of an ore body in 250,000 blocks, 40 prices took 0.3 s, against 0.6 s
 without it.
@@ -182,6 +182,8 @@ do they say that a connection is broken off only for the reasons above, or that 
   the graph library's maximum flow, with and without walls and kept columns.
 - That finished pits really do shrink the other searches, and that repeating an open price delays no
   other search.
+- That other clients are answered within a quarter of a second while a model is accepted.
+  test/delays.stet times that on the built server.
 - That the limits on numbers and lines are as documented.
 - That the calls' bytes are cut into the right lines, however they were split.
 - That a lost client's place goes to the next, and that a search's memory is in proportion to its
@@ -198,4 +200,4 @@ do they say that a connection is broken off only for the reasons above, or that 
 - That the largest numbers don't overflow in a search or in its flow's check, which is also checked at
   run time. test/run.stet sends them, and the largest models, through the built server.
 
-Speed, and a connection's peak memory, were only measured by hand.
+Other times, and a connection's peak memory, were only measured by hand.

@@ -1,5 +1,6 @@
 // Handles one connection, which uploads a model and then asks for its pits. The model is never
 // seen by another connection.
+import cores
 import net
 import tasks
 import server/listener { Connection }
@@ -159,7 +160,7 @@ fn receive_model(edit connection: Connection, edit input: Input) -> Model {
       :wall(wall) => upload.add_wall(wall) catch reason { fail protocol.misplaced_wall(reason) }
       :keep(column) => upload.keep(column) catch _ { fail protocol.misplaced_column() }
       :end => {
-        model = upload.finish()
+        model = finish_upload(upload)
         proof upload_says_model(
           lines_read(connection),
           upload.header,
@@ -171,6 +172,19 @@ fn receive_model(edit connection: Connection, edit input: Input) -> Model {
       }
     }
   }
+}
+
+// Walls can take seconds to work out, so that's done on a helper thread. A model without any takes
+// about 10 ms, which is less than it could wait for one.
+fn finish_upload(upload: Upload) -> Model {
+  claim if succeeds {
+    rules.is_model_of(result, upload.header, upload.given, upload.walls, upload.kept_columns)
+  }
+
+  if upload.walls.is_empty() { return upload.finish() }
+
+  // Only a shutdown cancels the work.
+  cores.compute(() => upload.finish()) else fail listener.EndReason.draining
 }
 
 // Takes calls until the input ends. However it ends, the calls that are open are answered first, so
