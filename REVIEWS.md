@@ -74,3 +74,7 @@ from README.md's four searches at a time, so none is counted as a bug.
    `model 50 50 100 spread 1.19 mining 1 milling 0`, with 1,000 tonnes in each block and 5,000 of metal in
    those at X = 25. After `price 10` four times, `price 0` waited 25 s for its empty pit. Other connections
    suffer less: beside 40 busy ones, a one-block model waited 3 s.
+
+## The owner's decisions
+Gaps 4, 6, 7 and 8 were mended as README.md now describes, though four slow calls at different prices may
+still hold up a fifth. Gaps 1, 2, 3 and 5 stay as they are.
