@@ -1,7 +1,10 @@
 # Notes
 
 ## Open questions
-None.
+- **Should the idle limit leave time to read?** The server can't see a client read answers that have
+  already reached its machine, which often holds the last 128 KB. Pauses among those add up as idle time.
+  So a client that leaves one small answer unread for nine minutes has one minute left to send its next
+  call. Rule 11 could only cover that with a longer idle limit, which was to stay at ten minutes.
 
 ## Rules that must always hold
 1. No pit digs a block without digging every block in its cone, by the walls that I uploaded, in

@@ -98,7 +98,7 @@ Reading gets ten minutes too. A shorter pause loses nothing, and a client that h
 for that long is reset. The server can't always tell a very slow reader from one that has stopped,
 because the client's machine only reports what's been read in steps, of up to about 360 KB. So read
 at least that much in every ten minutes, which is 600 bytes a second. Answers that have reached that
-machine count as read.
+machine count as read, so the ten idle minutes start when the last one gets there.
 
 SIGTERM or Ctrl-C shuts the server down, and gives open calls about three seconds. A connection whose
 calls are then cut off is reset, with no error line, so that it can't be taken for one that was

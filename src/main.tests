@@ -718,14 +718,14 @@ test "however its input ends, a client loses nothing by pauses of under ten minu
       var text = ""
       for seconds in pauses {
         wait(1s * seconds)
-        text.add(caller.listen(max_bytes: 20_000).text)
 
-        // Once its last answers could have reached it, more silence would count as thinking.
-        if text.count("pit") + 3 >= count { break }
+        // Once all its answers could have reached it, another pause would count as idle time.
+        if 2000 * count - text.size <= 20_000 + send_queue.client_room { break }
+        text.add(caller.listen(max_bytes: 20_000).text)
       }
 
-      text.add(caller.listen().text)
       if ending is :stays { caller.send("price {count + 1}\n") }
+      text.add(caller.listen().text)
       wait(31s)
       rest = caller.listen()
       text.add(rest.text)

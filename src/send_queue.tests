@@ -3,7 +3,7 @@
 // queue, for one client, and drops it at once.
 import net
 
-const client_room = 4096
+pub const client_room = 4096
 
 pub shared port BytesRead = Tally { add, total }
 
