@@ -737,6 +737,28 @@ test "however its input ends, a client loses nothing by pauses of under ten minu
   }
 }
 
+test "a client isn't idle while its last answers are queued, but can't hold them up for ever"
+    with scenarios {
+  with BytesRead = Tally {}, Net = WithSendQueue {} {
+    with_server(() => {
+      caller = Client("model 250 4 1 spread 1 mining 1 milling 1\nend\n" + rising_prices(20))
+      wait(9m)
+      first = caller.listen(max_bytes: 10_000)
+      (pause, state) = each((598s, client.State.open), (602s, client.State.reset))
+      wait(pause)
+      rest = caller.listen()
+      expect rest.state == state
+      if state is :open {
+        expect (first.text + rest.text).count("pit") == 20
+        wait(590s)
+        expect caller.listen() == Heard { text: "", state: :open }
+        wait(15s)
+        expect caller.listen() == Heard { text: idle_goodbye, state: :closed }
+      }
+    })
+  }
+}
+
 test "a shutdown doesn't wait out a client's pause" with scenarios {
   with_server(() => {
     caller = Client(large_calls)
