@@ -759,6 +759,20 @@ test "a client isn't idle while its last answers are queued, but can't hold them
   }
 }
 
+test "a goodbye waits for a client whose answers have left it no room" with scenarios {
+  with BytesRead = Tally {}, Net = WithSendQueue {} {
+    with_server(() => {
+      // The replies to these fall just short of `client_room`.
+      caller = Client("model 250 4 1 spread 1 mining 1 milling 1\nend\nprice 1\nprice 2\nprice 3")
+      _ = caller.listen(max_bytes: 10)
+      wait(5m)
+      heard = caller.listen()
+      expect heard.text.count("pit") == 2 and heard.text.ends_with(idle_goodbye)
+      expect heard.state == :closed
+    })
+  }
+}
+
 test "a shutdown doesn't wait out a client's pause" with scenarios {
   with_server(() => {
     caller = Client(large_calls)

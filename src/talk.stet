@@ -20,6 +20,7 @@ const round_effort = 10_000_000
 
 // The model is lost with its connection, so leave people time to think.
 const idle_timeout = 10m
+const idle_goodbye = "error the connection was idle for too long\n"
 
 const never_woken = tasks.Notify.new()
 
@@ -120,16 +121,14 @@ pub fn handle_connection(edit connection: Connection) {
     answer_calls(edit connection, edit input, edit study)
   } catch end {
     match end {
-      BadLine(bad) => {
-        connection.send(protocol.error_reply(input.line_number, bad))
-        connection.flush()
-        delivery.wait_to_close(connection.socket)
-      }
-      listener.EndReason(reason) => {
-        if reason is not :aborted { delivery.wait_to_close(connection.socket) }
-        fail reason
-      }
+      BadLine(bad) => connection.send(protocol.error_reply(input.line_number, bad))
+      listener.EndReason(:idle) => connection.send(idle_goodbye)
+      listener.EndReason(:closed) => {}
+      listener.EndReason(reason) => fail reason
     }
+
+    connection.flush()
+    delivery.wait_to_close(connection.socket)
   }
 }
 
@@ -309,7 +308,7 @@ pub fn send_goodbye(socket: net.Conn, reason: listener.EndReason) {
   goodbye = match reason {
     :full => "error the server is full\n"
     :draining => "error the server is stopping\n"
-    :idle => "error the connection was idle for too long\n"
+    :idle => idle_goodbye
     :too_long => panic("a long line is reported as a BadLine")
     :stopped(_) | :closed | :aborted => return
   }
