@@ -6,7 +6,8 @@ import net
 import tasks
 import /test/harness { listen }
 
-const answer_size = 125_000
+// The server may see no sign of a read that doesn't empty the client's buffer of 128 KB.
+const visible_read = 150_000
 
 fn main() {
   server = harness.start()
@@ -29,7 +30,7 @@ fn ask(calls: Size) -> net.Conn {
   harness.send("model 250 250 1 spread 1 mining 1 milling 0\nend\n" + prices)
 }
 
-fn check_model_is_kept(calls: Size, pauses: [Duration], bytes_between: Int = answer_size) {
+fn check_model_is_kept(calls: Size, pauses: [Duration], bytes_between: Int = visible_read) {
   client = ask(calls)
   var received = List<u8>()
   for pause in pauses {
