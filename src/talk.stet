@@ -279,7 +279,7 @@ fn answer_round(edit connection: Connection, edit study: Study) {
 
   // It gives up for no other reason.
   claim if fails {
-    Connection.flush failed _ or Connection.send failed _ or is_broken_off returned true
+    Connection.flush failed _ or send_answer failed _ or is_broken_off returned true
   }
 
   // Earlier replies don't wait for the round.
