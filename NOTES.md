@@ -1,11 +1,5 @@
 # Notes
 
-## Open questions
-- **Should the idle limit leave time to read?** The server can't see a client read answers that have
-  already reached its machine, which often holds the last 128 KB. Pauses among those add up as idle time.
-  So a client that leaves one small answer unread for nine minutes has one minute left to send its next
-  call. Rule 11 could only cover that with a longer idle limit, which was to stay at ten minutes.
-
 ## Rules that must always hold
 1. No pit digs a block without digging every block in its cone, by the walls that I uploaded, in
    whatever order I sent them. That has no exception, so there's no sheer face beside a kept column.
@@ -19,20 +13,19 @@
 8. Making a wall flatter never makes the pit at any price worth more.
 9. No walls that are allowed overflow a number, or run my connection out of memory.
 10. No pit, at any price, digs rock in a column that I kept.
-11. A pause of under ten minutes in my reading loses me neither an answer nor my model.
+11. A pause of under ten minutes in my reading loses me neither an answer nor my model. Answers that
+    have reached my machine count as read, so my ten idle minutes start when the last one gets there.
 
 ## Other rules
-- A client may close its sending side after its last call, and still gets every answer.
-- A client's searches stop once its connection is reset. An ordinary close looks like closing just the
-  sending side, so they then go on until the next answer or TCP keepalive shows that it's gone.
+- A client may close its sending side after its last call. It still gets every answer, and keeps its
+  place until its machine has received the last one. An ordinary close looks the same to the server, so
+  searches then go on until the next answer or TCP keepalive shows that the client has gone.
 - A client that closes without having sent anything gets no reply.
-- A `wall` or `keep` line that's misspelled gets the error for an unknown line, which gives each
-  line's form.
+- A line may end in LF or CR LF, and has at most 256 bytes. Its words are separated by any spaces or
+  tabs. A number may have a sign and leading zeros. A price, a cost or a spread may also have an
+  exponent, or zeros past its second decimal place.
+- A line that's blank, misspelled or out of place gets an error that gives the form of each line that
+  could have come there.
 - The answers to calls that shared a search are sent one after another, with no others between them.
-- A line may end in LF or CR LF, and has at most 256 bytes. A blank line is a bad line.
-- Words are separated by any spaces or tabs. A number may have a sign and leading zeros. A price, a
-  cost or a spread may also have an exponent, or zeros past its second decimal place.
-- A client that's waiting for an answer isn't idle. One that's silent for 30 s partway through a
-  line or an upload is told that it was idle, once its open calls are answered, and is disconnected.
-- A client's ten idle minutes start once its machine has received the last answer. One whose input has
-  ended keeps its place until then.
+- A client that's silent for 30 s partway through a line or an upload is told that it was idle, once its
+  open calls are answered, and is disconnected.
