@@ -33,8 +33,37 @@ fn large_pit(searched: Int) -> Text {
 const one_block = "model 1 1 1 spread 1 mining 1 milling 0\nblock 0 0 0 1 1\nend\n"
 const one_block_pit = "pit 10.00 tonnes 1 value 9.00 searched 1\n1\n"
 
-fn with_server(scenario: fn()) {
-  scenarios.run(main, settings: ["--listen", "127.0.0.1:8090"], scenario)
+const host = "127.0.0.1"
+const arguments: List<Text> = ["--listen", "{host}:{scenarios.port}"]
+
+fn with_server(scene: fn()) { with_program(main, scene) }
+
+// The real server has room for as many clients as fit in memory, and a scene's memory has no limit.
+fn with_room_for_one(scene: fn()) { with_program(serve_one_client, scene) }
+
+fn serve_one_client() -> u8 {
+  _ = listener.serve(
+    host,
+    scenarios.port,
+    listener.Options { ..talk.options, max_connections: 1 },
+    _ => {},
+    connection => talk.handle_connection(edit connection),
+    talk.send_goodbye,
+  )
+  0
+}
+
+fn with_program(program: concurrent fn() -> u8, scene: fn()) {
+  scenarios.run(program, settings: arguments.map(word => word[..]), scene)
+}
+
+// For a scene that sends the server other signals than SIGTERM.
+fn with_process(scene: fn(scenarios.HostProcess)) {
+  scenarios.run(main, autostart: false, () => {
+    server = scenarios.start_command(arguments.join(" "))
+    wait(1s)
+    scene(server)
+  })
 }
 
 // Sends text on the named connection, which stays open, and returns what arrives within a second.
@@ -58,38 +87,43 @@ test "a model is accepted however its lines are split" with scenarios {
   })
 }
 
+// Each case is a bad line and its error. The line is sent on a new connection, between `before` and
+// `after`. The server has to give `replies` to the lines before it, report it, and close.
+fn expect_refusals(before: Str, cases: [(Text, Text)], replies: Str = "", after: Str = "") {
+  line_number = before.count("\n") + 1
+  for (line, error) in cases {
+    expect Client("{before}{line}\n{after}").listen()
+      == Heard { text: "{replies}error line {line_number}: {error}\n", state: :closed }
+  }
+}
+
+const bad_spread = "the spread must be from 0.01 to 4, with at most two decimal places"
+const bad_coordinate = "a coordinate must be a whole number from 0 to 249"
+
 test "a bad upload is refused with its line, and the connection is closed" with scenarios {
   with_server(() => {
-    for i, (lines, error) in [
+    expect_refusals("", [
+      ("end", "expected model WIDTH LENGTH BENCHES spread WIDTHS mining COST milling COST"),
+      ("model 0 1 2 spread 1 mining 2 milling 8", "a side must be a whole number from 1 to 250"),
+      ("model 250 250 5 spread 1 mining 2 milling 8", "a model may have at most 250000 blocks"),
+      ("model 5 1 2 spread 0 mining 2 milling 8", bad_spread),
       (
-        "end\n",
-        "line 1: expected model WIDTH LENGTH BENCHES spread WIDTHS mining COST milling COST",
+        "model 5 1 2 spread 1 mining 2 milling 8.001",
+        "a cost must be from 0 to 10000, with at most two decimal places",
       ),
-      (header.replace("5", "0"), "line 1: a side must be a whole number from 1 to 250"),
-      (header.replace("5 1 2", "250 250 5"), "line 1: a model may have at most 250000 blocks"),
-      (
-        header.replace("spread 1", "spread 0"),
-        "line 1: the spread must be from 0.01 to 4, with at most two decimal places",
-      ),
-      (
-        header.replace("8", "8.001"),
-        "line 1: a cost must be from 0 to 10000, with at most two decimal places",
-      ),
-      (header + "block 0 0 0 1\n", "line 2: {unknown_line}"),
-      (header + "block -1 0 0 1 1\n", "line 2: a coordinate must be a whole number from 0 to 249"),
-      (header + "block 0 0 0 1.5 1\n", "line 2: tonnes must be a whole number from 0 to 1000000"),
-      (
-        header + "block 0 0 0 1 1000001\n",
-        "line 2: metal must be a whole number from 0 to 1000000",
-      ),
-      (header + "block 0 0 2 1 1\n", "line 2: the block is outside the model"),
-      (header + "block 0 0 0 1 1\nblock 0 0 0 1 1\n", "line 3: the block was given before"),
-      (header + "x".repeat(257) + "\n", "line 2: a line may have at most 256 bytes"),
-    ] {
-      reply = write_bytes("client-{i}", lines, 1s)
-      expect reply.bytes().utf8_lossy() == "error {error}\n"
-      expect reply.is_closed()
-    }
+    ])
+
+    expect_refusals(header, [
+      ("block 0 0 0 1", unknown_line),
+      ("block -1 0 0 1 1", bad_coordinate),
+      ("block 0 0 0 1.5 1", "tonnes must be a whole number from 0 to 1000000"),
+      ("block 0 0 0 1 1000001", "metal must be a whole number from 0 to 1000000"),
+      ("block 0 0 2 1 1", "the block is outside the model"),
+      ("x".repeat(257), "a line may have at most 256 bytes"),
+    ])
+
+    block = "block 0 0 0 1 1"
+    expect_refusals("{header}{block}\n", [(block, "the block was given before")])
   })
 }
 
@@ -201,18 +235,18 @@ test "a dug block's cone is dug, even beyond the cone of the block that needed i
 test "walls may meet, but not overlap, even with the same spreads" with scenarios {
   with_server(() => {
     upload = with_ore((3, 3, 4), [(0, 0, 0)], round_wall("0 1", "1") + round_wall("1 3", "1"))
-    reply = write_bytes("a", upload, 1s)
-    expect reply.bytes().utf8_lossy()
-      == "error line 3: an earlier wall covers one of these benches\n"
-    expect reply.is_closed()
+    expect Client(upload).listen() == Heard {
+      text: "error line 3: an earlier wall covers one of these benches\n",
+      state: :closed,
+    }
+
     expect send("b", upload.replace("wall 1 3", "wall 2 3")) == "ready 36\n"
   })
 }
 
 test "a bad wall is refused with its line, and the connection is closed" with scenarios {
   with_server(() => {
-    bad_spread = "the spread must be from 0.01 to 4, with at most two decimal places"
-    for i, (line, error) in [
+    expect_refusals("model 3 3 4 spread 1 mining 1 milling 0\n", [
       ("wall 2 1 north 1 east 1 south 1 west 1", "the first bench can't be greater than the last"),
       (
         "wall 0 4 north 1 east 1 south 1 west 1",
@@ -224,11 +258,7 @@ test "a bad wall is refused with its line, and the connection is closed" with sc
       ("wall 0 3 north 1 east 1 south 1.005 west 1", bad_spread),
       ("wall 0 3 east 1 north 1 south 1 west 1", unknown_line),
       ("wall 0 3 north 1 east 1 south 1", unknown_line),
-    ] {
-      reply = write_bytes("client-{i}", "model 3 3 4 spread 1 mining 1 milling 0\n{line}\n", 1s)
-      expect reply.bytes().utf8_lossy() == "error line 2: {error}\n"
-      expect reply.is_closed()
-    }
+    ])
   })
 }
 
@@ -312,19 +342,14 @@ test "ore stays if a block in its cone needs kept rock, even from beyond that co
 
 test "a bad keep line is refused with its number, and the connection is closed" with scenarios {
   with_server(() => {
-    bad_coordinate = "a coordinate must be a whole number from 0 to 249"
-    for i, (line, error) in [
+    expect_refusals("model 3 2 1 spread 1 mining 1 milling 0\n", [
       ("keep 3 0", "the column is outside the model"),
       ("keep 0 2", "the column is outside the model"),
       ("keep -1 0", bad_coordinate),
       ("keep 0.5 0", bad_coordinate),
       ("keep 1", unknown_line),
       ("keep 1 1 0", unknown_line),
-    ] {
-      reply = write_bytes("client-{i}", "model 3 2 1 spread 1 mining 1 milling 0\n{line}\n", 1s)
-      expect reply.bytes().utf8_lossy() == "error line 2: {error}\n"
-      expect reply.is_closed()
-    }
+    ])
   })
 }
 
@@ -340,16 +365,14 @@ test "a keep line outside the upload is refused, after the calls before it are a
 test "a bad call closes the connection, after the calls before it are answered" with scenarios {
   with_server(() => {
     bad_price = "a price must be from 0 to 100000, with at most two decimal places"
-    for i, (line, error) in [
+    cases: List<(Text, Text)> = [
       ("price -1", bad_price),
       ("price 1.005", bad_price),
       ("price 100000.01", bad_price),
       ("price", "expected price PRICE"),
-    ] {
-      reply = write_bytes("client-{i}", "{section}price 30\n{line}\nprice 20\n", 1s)
-      expect reply.bytes().utf8_lossy() == "ready 10\n{small_pit(10)}error line 10: {error}\n"
-      expect reply.is_closed()
-    }
+    ]
+
+    expect_refusals(section + "price 30\n", cases, "ready 10\n{small_pit(10)}", after: "price 20\n")
   })
 }
 
@@ -464,19 +487,14 @@ test "any bad line is reported with its number, after the replies to the lines b
   })
 }
 
-test "the call after the last that's allowed is refused, and all the others answered"
+test "each repeat of a price gets a whole answer, and the call after the 500th is refused"
     with scenarios {
   with_server(() => {
-    lines = send("a", section + "price 30\n".repeat(501))
-    expect lines.count("pit 30.00 tonnes 400 value 800.00") == 500
-    expect lines.ends_with("error line 509: a connection may open at most 500 calls\n")
-  })
-}
-
-test "each repeat of a price gets a whole answer, and counts as a call" with scenarios {
-  with_server(() => {
-    heard = send_only(one_block + "price 10\n".repeat(501))
-    expect heard.replace("searched 0", "searched 1")  // A repeat may give either.
+    caller = Client(one_block + "price 10\n".repeat(501))
+    if each(false, true) { caller.stop_sending() }
+    heard = caller.listen()
+    expect heard.state == :closed
+    expect heard.text.replace("searched 0", "searched 1")  // A repeat may give either.
       == "ready 1\n"
         + one_block_pit.repeat(500)
         + "error line 504: a connection may open at most 500 calls\n"
@@ -533,7 +551,7 @@ test "a model is kept through ten minutes of silence, and no longer" with scenar
     wait(590s)
     expect send("a", "price 30\n") == small_pit(searched: 10)
     wait(610s)
-    expect send("a", "") == "error the connection was idle for too long\n"
+    expect send("a", "") == idle_goodbye
   })
 }
 
@@ -544,7 +562,7 @@ test "a shutdown doesn't wait for an idle client" with scenarios {
     send_sigterm()
     expect since.exit_codes() == [0]
     expect checkpoint().at - since.at < 1000
-    expect send("a", "") == "error the server is stopping\n"
+    expect send("a", "") == stopping_goodbye
   })
 }
 
@@ -597,10 +615,13 @@ test "an upload may take any time, if it's never silent for 30 s" with scenarios
   })
 }
 
-// Work takes no time in a scene, so calls only stay open while their client is slow to read. These
-// have answers of about 2 KB, and the server waits once 64 KB are unread.
-const many_calls = "model 250 4 1 spread 1 mining 1 milling 1\nend\n"
-  + List.filled_by(100, cents => "price 1.{cents.zero_pad(2)}\n").join("")
+// It's all air, and each of its answers takes about 2 KB.
+const wide_model = "model 250 4 1 spread 1 mining 1 milling 1\nend\n"
+
+// Work takes no time in a scene, so calls only stay open while their client is slow to read. The
+// server waits once 64 KB are unread.
+const many_calls =
+  wide_model + List.filled_by(100, cents => "price 1.{cents.zero_pad(2)}\n").join("")
 
 test "a client that's waiting for an answer isn't idle" with scenarios {
   with_server(() => {
@@ -705,7 +726,7 @@ test "however its input ends, a client loses nothing by pauses of under ten minu
   set_time_limit(120s)
   with BytesRead = Tally {}, Net = WithSendQueue {} {
     with_server(() => {
-      caller = Client("model 250 4 1 spread 1 mining 1 milling 1\nend\n" + rising_prices(count))
+      caller = Client(wide_model + rising_prices(count))
       (last_sent, last_heard) = match ending {
         :stays | :stops_sending => ("", "")
         :sends_bad_line => ("?\n", "error line {count + 3}: expected price PRICE\n")
@@ -741,7 +762,7 @@ test "a client isn't idle while its last answers are queued, but can't hold them
     with scenarios {
   with BytesRead = Tally {}, Net = WithSendQueue {} {
     with_server(() => {
-      caller = Client("model 250 4 1 spread 1 mining 1 milling 1\nend\n" + rising_prices(20))
+      caller = Client(wide_model + rising_prices(20))
       wait(9m)
       first = caller.listen(max_bytes: 10_000)
       (pause, state) = each((598s, client.State.open), (602s, client.State.reset))
@@ -763,7 +784,7 @@ test "a goodbye waits for a client whose answers have left it no room" with scen
   with BytesRead = Tally {}, Net = WithSendQueue {} {
     with_server(() => {
       // The replies to these fall just short of `client_room`.
-      caller = Client("model 250 4 1 spread 1 mining 1 milling 1\nend\nprice 1\nprice 2\nprice 3")
+      caller = Client(wide_model + "price 1\nprice 2\nprice 3")
       _ = caller.listen(max_bytes: 10)
       wait(5m)
       heard = caller.listen()
@@ -830,15 +851,6 @@ test "a shutdown partway through a line or an upload is reported" with scenarios
   })
 }
 
-// Like with_server, for a scene that sends the server signals.
-fn with_process(scenario: fn(scenarios.HostProcess)) {
-  scenarios.run(main, autostart: false, () => {
-    server = scenarios.start_command("--listen 127.0.0.1:8090")
-    wait(1s)
-    scenario(server)
-  })
-}
-
 test "the server carries on after SIGHUP" with scenarios {
   with_process(server => {
     expect send("a", one_block) == "ready 1\n"
@@ -877,45 +889,34 @@ test "signals cut no calls off unseen, and only SIGTERM and Ctrl-C stop the serv
   })
 }
 
-// The real server has room for as many clients as fit in memory, and a scene's memory has no limit.
-fn serve_one_client() -> u8 {
-  _ = listener.serve(
-    "127.0.0.1",
-    scenarios.port,
-    listener.Options { ..talk.options, max_connections: 1 },
-    _ => {},
-    connection => talk.handle_connection(edit connection),
-    talk.send_goodbye,
-  )
-  0
-}
+const turned_away = Heard { text: "error the server is full\n", state: :closed }
 
 test "a full server turns a new client away, and keeps the one that it has" with scenarios {
-  scenarios.run(serve_one_client, settings: ["--listen", "127.0.0.1:8090"], () => {
+  with_room_for_one(() => {
     expect send("a", section) == "ready 10\n"
     wait(1m)
-    expect Client(section).listen() == Heard { text: "error the server is full\n", state: :closed }
+    expect Client(section).listen() == turned_away
     expect send("a", "price 30\n") == small_pit(searched: 10)
   })
 }
 
 test "a full server gives away the place of a client that's sent no line in 5 s" with scenarios {
-  scenarios.run(serve_one_client, settings: ["--listen", "127.0.0.1:8090"], () => {
+  with_room_for_one(() => {
     silent = Client("")
     wait(4s)
-    expect Client(section).listen() == Heard { text: "error the server is full\n", state: :closed }
+    expect Client(section).listen() == turned_away
     wait(2s)
     expect Client(section).listen() == Heard { text: "ready 10\n", state: :open }
-    expect silent.listen().state != :open
+    expect silent.listen() == turned_away
   })
 }
 
 test "a client that reads none of its answers for ten minutes is reset, and loses its place"
     with scenarios {
-  scenarios.run(serve_one_client, settings: ["--listen", "127.0.0.1:8090"], () => {
+  with_room_for_one(() => {
     stuck = Client(large_calls)
     wait(599s)
-    expect Client(section).listen() == Heard { text: "error the server is full\n", state: :closed }
+    expect Client(section).listen() == turned_away
     wait(2s)
     expect Client(section).listen() == Heard { text: "ready 10\n", state: :open }
     expect stuck.listen().state == :reset
