@@ -1,14 +1,29 @@
-// A client for scenes that can do what their named connections can't: close just its sending side,
-// read slowly, and tell a reset from a close.
+// How scenes talk to the server.
 import net
 import tasks
-import server/scenarios
+import server/scenarios { write_bytes }
+
+// Sends text on the named connection, which stays open, and returns what arrives within a second.
+pub fn send(connection: Str, text: Str) -> Text {
+  write_bytes(connection, text, 1s).bytes().utf8_lossy()
+}
+
+// Sends the text and closes the sending side. Returns all that the server says before it closes.
+pub fn send_only(text: Str) -> Text {
+  caller = Client(text)
+  caller.stop_sending()
+  heard = caller.listen()
+  expect heard.state == :closed
+  heard.text
+}
 
 pub type State = open | closed | reset
 
 // What arrived, and the state that the server had then left the connection in.
 pub data Heard { text: Text, state: State }
 
+// It can do what a named connection can't: close just its sending side, read slowly, and tell a
+// reset from a close.
 pub type Client { socket: net.Conn }
 
 // Connects, and sends the text.
