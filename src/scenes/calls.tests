@@ -122,6 +122,14 @@ test "each repeat of a price gets a whole answer, and the call after the 500th i
   })
 }
 
+test "calls at one price are answered together, however it's spelled" {
+  with_server(() => {
+    heard = send("a", one_block + "price 10\nprice 20\nprice 10.00\nprice 1e1\n")
+    (at_10, at_20) = (one_block_pit.repeat(3), "pit 20.00 tonnes 1 value 19.00 searched 1\n1\n")
+    expect ["ready 1\n{at_10}{at_20}", "ready 1\n{at_20}{at_10}"].has(heard)
+  })
+}
+
 test "a client that leaves partway doesn't disturb the next" {
   with_server(() => {
     _ = write_bytes("a", section + "price 30\n".repeat(100), 0s)

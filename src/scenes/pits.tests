@@ -39,6 +39,36 @@ test "a pit may go down through all 250 benches" {
   })
 }
 
+test "an upload's numbers may have signs, zeros and exponents, and its words any spacing" {
+  with_server(() => {
+    plain = "model +3 01 002 spread 1e0 mining 1.000 milling +0\n"
+      + "wall 00 +0 north 1 east 5e-1 south 1 west 1.000\nkeep +2 00\n"
+      + "block 00 0 0 +1 0\nblock +1 0 01 01 010\nend\n"
+    spaced = plain.replace("wall ", " wall\t").replace("end", "end ")
+    expect send_only(each(plain, spaced) + "price 1\n")
+      == "ready 6\npit 1.00 tonnes 2 value 8.00 searched 6\n1 2 0\n"
+  })
+}
+
+test "poor ore over rich ore is dumped until it pays to mill it" {
+  with_server(() => {
+    upload = "model 1 1 2 spread 1 mining 1 milling 5\nblock 0 0 0 10 4\nblock 0 0 1 10 20\nend\n"
+    expect pit_at(upload, "3.50") == "0 t, 0.00: 0"
+    expect pit_at(upload, "3.51") == "20 t, 0.20: 2"
+    expect pit_at(upload, "10") == "20 t, 130.00: 2"
+    expect pit_at(upload, "20") == "20 t, 360.00: 2"
+  })
+}
+
+test "waste that's free to dig stays unless ore needs it" {
+  with_server(() => {
+    upload = "model 3 1 2 spread 1 mining 0 milling 0\n"
+      + "block 0 0 0 5 0\nblock 1 0 0 5 0\nblock 2 0 0 5 0\nblock 0 0 1 5 1\nblock 2 0 1 5 0\nend\n"
+    expect pit_at(upload, "0") == "0 t, 0.00: 0 0 0"
+    expect pit_at(upload, "0.01") == "15 t, 0.01: 2 1 0"
+  })
+}
+
 test "the east and west walls differ, and a tie still goes to the smaller pit" {
   with_server(() => {
     upload = with_ore((7, 1, 3), [(2, 0, 2)], "wall 0 2 north 1 east 2 south 1 west 0.5\n")

@@ -2,7 +2,9 @@
 import server/scenarios
 import /src/main { with_server }
 import ./helpers/client { Client, Heard, send, send_only }
-import ./helpers/samples { header, round_wall, section, small_pit, with_ore }
+import ./helpers/samples {
+  header, one_block, one_block_header, one_block_pit, round_wall, section, small_pit, with_ore,
+}
 
 with scenarios
 
@@ -50,6 +52,30 @@ test "a bad upload is refused with its line, and the connection is closed" {
 
     block = "block 0 0 0 1 1"
     expect_refusals("{header}{block}\n", [(block, "the block was given before")])
+  })
+}
+
+test "a whole number has no point or exponent" {
+  with_server(() => {
+    expect_refusals(one_block_header, [
+      ("block 0 0 0 1e0 1", "tonnes must be a whole number from 0 to 1000000"),
+      ("block 0 0 0 1 1.0", "metal must be a whole number from 0 to 1000000"),
+    ])
+  })
+}
+
+test "a blank line, a call or a second header in an upload is refused" {
+  with_server(() => {
+    line = each("", "price 10", one_block_header.trim())
+    expect_refusals(one_block_header, [(line, unknown_line)])
+  })
+}
+
+test "a blank line or a line of an upload is refused among the calls" {
+  with_server(() => {
+    line = each("", "end", "block 0 0 0 1 1", one_block_header.trim())
+    replies = "ready 1\n" + one_block_pit
+    expect_refusals(one_block + "price 10\n", [(line, "expected price PRICE")], replies)
   })
 }
 

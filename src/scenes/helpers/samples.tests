@@ -20,7 +20,8 @@ pub fn large_pit(searched: Int) -> Text {
   "pit 30.01 tonnes 600 value 801.20 searched {searched}\n1 2 2 1 0\n"
 }
 
-pub const one_block = "model 1 1 1 spread 1 mining 1 milling 0\nblock 0 0 0 1 1\nend\n"
+pub const one_block_header = "model 1 1 1 spread 1 mining 1 milling 0\n"
+pub const one_block = one_block_header + "block 0 0 0 1 1\nend\n"
 pub const one_block_pit = "pit 10.00 tonnes 1 value 9.00 searched 1\n1\n"
 
 // Every block is a tonne that costs 1.00 to mine, and just those at `ore` have a unit of metal.
