@@ -97,6 +97,12 @@ pub fn handle_connection(edit connection: Connection) {
     delivery.wait_to_close,
   ]
 
+  // Input is only thrown away once the conversation is over, and none is read after that.
+  claim converse.calls.size <= 1
+  claim before delivery.wait_to_close(_) { converse failed _ }
+  claim never uses Connection.read_line except [converse]
+  claim never uses Connection.read_line_or except [converse]
+
   // It goes on to that model's calls, and keeps them all in one study.
   claim after receive_model(_, _) returned _ { Connection.send failed _ or answer_calls called }
   claim Study.new.calls.size <= 1
@@ -114,12 +120,7 @@ pub fn handle_connection(edit connection: Connection) {
   connection.mark_idle()
 
   // A bad line closes the connection, since the client may be speaking some other protocol.
-  {
-    model = receive_model(edit connection, edit input)
-    connection.send(protocol.ready_reply(model))
-    var study = Study(model)
-    answer_calls(edit connection, edit input, edit study)
-  } catch end {
+  converse(edit connection, edit input) catch end {
     match end {
       BadLine(bad) => connection.send(protocol.error_reply(input.line_number, bad))
       listener.EndReason(:idle) => connection.send(idle_goodbye)
@@ -130,6 +131,16 @@ pub fn handle_connection(edit connection: Connection) {
     connection.flush()
     delivery.wait_to_close(connection.socket)
   }
+}
+
+// This only ends by failing, with the reason that the connection has to close.
+fn converse(edit connection: Connection, edit input: Input) {
+  claim never uses delivery.wait_to_close
+
+  model = receive_model(edit connection, edit input)
+  connection.send(protocol.ready_reply(model))
+  var study = Study(model)
+  answer_calls(edit connection, edit input, edit study)
 }
 
 fn receive_model(edit connection: Connection, edit input: Input) -> Model {
