@@ -1,0 +1,65 @@
+// The first part of a connection, in which the client uploads its model.
+import cores
+import server/listener { Connection }
+import ./grid { Column }
+import ./model { Block, Header, Model, Upload, Wall }
+import ./protocol
+import ./reading { Input, is_between_lines, lines_read }
+import ./rules
+import ./wire
+
+part proofs/uploading
+
+pub fn receive_model(edit connection: Connection, edit input: Input) -> Model {
+  // The model is the one that the client's bytes describe, however they were split.
+  spec is_new = (old connection).consumed.is_empty() and not (old connection).needs_crlf()
+  claim if succeeds and is_new { wire.says_model(lines_read(connection), result) }
+
+  var upload = Upload(protocol.parse_header(input.next(edit connection)))
+  loop {
+    invariant if is_new {
+      is_between_lines(connection)
+        and says_upload(
+          lines_read(connection),
+          upload.header,
+          upload.given,
+          upload.walls,
+          upload.kept_columns,
+        )
+    }
+
+    line = input.next(edit connection) catch listener.EndReason.closed {
+      fail protocol.unfinished_upload()
+    }
+
+    match protocol.parse_upload_line(line) {
+      :block(block) => upload.add(block) catch reason { fail protocol.misplaced(reason) }
+      :wall(wall) => upload.add_wall(wall) catch reason { fail protocol.misplaced_wall(reason) }
+      :keep(column) => upload.keep(column) catch _ { fail protocol.misplaced_column() }
+      :end => {
+        model = finish_upload(upload)
+        proof upload_says_model(
+          lines_read(connection),
+          upload.header,
+          upload.given,
+          upload.walls,
+          model,
+        )
+        return model
+      }
+    }
+  }
+}
+
+// Walls can take seconds to work out, so that's done on a helper thread. A model without any takes
+// about 10 ms, which is less than it could wait for one.
+fn finish_upload(upload: Upload) -> Model {
+  claim if succeeds {
+    rules.is_model_of(result, upload.header, upload.given, upload.walls, upload.kept_columns)
+  }
+
+  if upload.walls.is_empty() { return upload.finish() }
+
+  // Only a shutdown cancels the work.
+  cores.compute(() => upload.finish()) else fail listener.EndReason.draining
+}
