@@ -118,8 +118,9 @@ client that hasn't sent its first line within 5 s can lose its place to a newcom
 - src/study.stet runs a connection's searches in rounds. Between rounds it narrows each to the
   blocks between the nearest finished pits (src/bounds.stet), and keeps the flow among those.
 - src/pit.stet checks each search's pit against its flow before it's sent or narrows anything.
-- src/talk.stet handles a connection, and src/protocol.stet reads and writes its lines.
-- src/delivery.stet keeps a connection open until a slow reader has received its replies.
+- src/talk.stet handles a connection, by way of src/uploading.stet and then src/answering.stet.
+  src/reading.stet reads its lines, and src/protocol.stet parses them and writes the replies.
+- src/lifetime.stet has a connection's limits, and all the ways in which it ends.
 - src/rules.stet states the rules for the proofs, and src/wire.stet what the protocol's text means.
   Most lemmas are in src/proofs/.
 

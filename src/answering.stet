@@ -1,11 +1,10 @@
 // The rest of a connection, in which the client opens calls and is sent their pits.
 import server/listener { Connection }
-import ./delivery { is_broken_off }
+import ./lifetime { is_broken_off }
 import ./model { Price }
 import ./protocol
 import ./reading { Input }
 import ./study { Answer, Study, TooManyCalls }
-import ./talk { idle_timeout }
 import ./wire
 
 // A round of this size takes about 50 ms, which is long beside the copy of each search that it
@@ -64,7 +63,7 @@ fn open_calls(edit connection: Connection, edit input: Input, edit study: Study)
 
 fn next_call(edit connection: Connection, edit input: Input, has_open_calls: Bool) -> Text? {
   // It returns the line that the listener gave it, if there was one.
-  claim delivery.wait_unless_input failed _
+  claim lifetime.wait_unless_input failed _
     or Input.next.calls.size + Input.next_if_arrived.calls.size == 1
   claim Connection.read_line.calls.size <= 1
   claim Connection.read_line_or.calls.size <= 1
@@ -75,12 +74,10 @@ fn next_call(edit connection: Connection, edit input: Input, has_open_calls: Boo
   }
 
   if has_open_calls {
-    connection.idle_timeout = forever  // A client that's waiting for an answer isn't idle.
+    lifetime.stop_idle_clock(edit connection)
     input.next_if_arrived(edit connection)
   } else {
-    connection.idle_timeout = idle_timeout
-    connection.mark_idle()
-    delivery.wait_unless_input(edit connection)  // Nor is one that's still being sent answers.
+    lifetime.start_idle_clock(edit connection)
     input.next(edit connection)
   }
 }

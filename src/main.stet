@@ -7,6 +7,7 @@ import net
 import sockets
 import tasks
 import server/listener
+import ./lifetime
 import ./talk
 
 data Options is cli.Cli {
@@ -26,9 +27,9 @@ fn serve(address: net.Address) -> Bool {
   listener.serve(
     address.host,
     address.port,
-    talk.options,
+    lifetime.options,
     port => Console.line("listening on {address.line_with_port(port)}"),
     connection => talk.handle_connection(edit connection),
-    talk.send_goodbye,
+    lifetime.send_goodbye,
   )
 }

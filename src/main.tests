@@ -27,10 +27,10 @@ fn serve_one_client() -> u8 {
   _ = listener.serve(
     host,
     scenarios.port,
-    listener.Options { ..talk.options, max_connections: 1 },
+    listener.Options { ..lifetime.options, max_connections: 1 },
     _ => {},
     connection => talk.handle_connection(edit connection),
-    talk.send_goodbye,
+    lifetime.send_goodbye,
   )
   0
 }

@@ -6,6 +6,8 @@ import ./wire
 
 part proofs/reading
 
+// The listener's calls that can return without input also wait for a wake from another task. A
+// connection has no other task, so they're given a key that nothing wakes.
 const never_woken = tasks.Notify.new()
 
 // Counts the lines that have been read, so that an error can say which one was bad.
@@ -23,6 +25,7 @@ pub fn Input.next(edit self, edit connection: Connection) -> Text {
   line.utf8_lossy()
 }
 
+// Returns none at once if there isn't a whole line yet.
 pub fn Input.next_if_arrived(edit self, edit connection: Connection) -> Text? {
   arrived = connection.read_line_or(max_line_size, never_woken, () => true) catch reason {
     @end(connection, reason)
@@ -41,4 +44,9 @@ fn Input.end(edit self, connection: Connection, reason: listener.EndReason) -> n
     :closed if connection.buffered_size() > 0 => fail protocol.unfinished_line()
     else => fail reason
   }
+}
+
+// Waits up to `time` for any input, and reads none of it.
+pub fn has_input_within(edit connection: Connection, time: Duration) -> Bool {
+  connection.wait_for_input_or(never_woken, time, () => false) is :input
 }
