@@ -76,9 +76,13 @@ pub type Upload {
     every j in 0..i { not rules.share_a_bench(wall, @walls[j]) }
   }
 
-pub type Misplaced = outside_model | given_twice
-pub type MisplacedWall = below_model | overlapping
-pub data MisplacedColumn {}
+// Why a block, a wall or a kept column doesn't fit its upload.
+pub type Misplaced =
+  | block_outside
+  | block_given_twice
+  | wall_outside
+  | walls_overlap
+  | column_outside
 
 pub fn Upload.new(header: Header) -> Upload {
   claim result.header == header and result.given.is_empty() and result.walls.is_empty()
@@ -87,18 +91,18 @@ pub fn Upload.new(header: Header) -> Upload {
   Upload { header, rocks: List<Rock?>.filled(header.grid.block_count(), none) }
 }
 
-pub fn Upload.add(edit self, block: Block) {
+pub fn Upload.add_block(edit self, block: Block) {
   claim @header == old @header and @walls == old @walls
   claim identical(@kept_columns, old @kept_columns)
   claim @given == if succeeds { old @given + [block] } else { old @given }
 
   // A block is refused for just these reasons.
-  claim (fails :outside_model) == not rules.is_in_grid(@header.grid, block.at)
-  claim (fails :given_twice) == (old @given).any(other => other.at == block.at)
+  claim (fails :block_outside) == not rules.is_in_grid(@header.grid, block.at)
+  claim (fails :block_given_twice) == (old @given).any(other => other.at == block.at)
 
-  if not @header.grid.has(block.at) { fail Misplaced.outside_model }
+  if not @header.grid.has(block.at) { fail Misplaced.block_outside }
   edit rock = @rocks[@header.grid.index_of(block.at)]
-  if rock is not none { fail Misplaced.given_twice }
+  if rock is not none { fail Misplaced.block_given_twice }
   rock = block.rock
   @given = proof_only(@given + [block])
 }
@@ -113,9 +117,9 @@ pub fn Upload.add_wall(edit self, wall: Wall) {
     == (wall.last >= @header.grid.benches
       or (old @walls).any(other => rules.share_a_bench(wall, other)))
 
-  if wall.last >= @header.grid.benches { fail MisplacedWall.below_model }
+  if wall.last >= @header.grid.benches { fail Misplaced.wall_outside }
   if @walls.any(other => other.first <= wall.last and wall.first <= other.last) {
-    fail MisplacedWall.overlapping
+    fail Misplaced.walls_overlap
   }
 
   @walls.push(wall)
@@ -131,7 +135,10 @@ pub fn Upload.keep(edit self, column: Column) {
   // A column is refused for just this reason.
   claim fails == not rules.has_column(@header.grid, column)
 
-  if column.x >= @header.grid.width or column.y >= @header.grid.length { fail MisplacedColumn {} }
+  if column.x >= @header.grid.width or column.y >= @header.grid.length {
+    fail Misplaced.column_outside
+  }
+
   @kept_columns.add(column)
 }
 

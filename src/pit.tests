@@ -8,7 +8,9 @@ fn section(kept: [Column] = []) -> Model {
   var upload = Upload(Header { grid, spread: 1, costs: Costs { mining: 1, milling: 0 } })
   for index in 0..8 {
     rock = Rock { tonnes: 1, metal: Int(index == 5) }
-    upload.add(Block { at: grid.position_of(index), rock }) catch _ { panic("it's added once") }
+    upload.add_block(Block { at: grid.position_of(index), rock }) catch _ {
+      panic("it's added once")
+    }
   }
 
   for column in kept {

@@ -92,20 +92,16 @@ pub fn parse_call(line: Str) -> Price {
 }
 
 pub fn misplaced(reason: model.Misplaced) -> BadLine {
-  match reason {
-    :outside_model => BadLine { message: "the block is outside the model" }
-    :given_twice => BadLine { message: "the block was given before" }
+  message = match reason {
+    :block_outside => "the block is outside the model"
+    :block_given_twice => "the block was given before"
+    :wall_outside => "the wall covers a bench that's outside the model"
+    :walls_overlap => "an earlier wall covers one of these benches"
+    :column_outside => "the column is outside the model"
   }
-}
 
-pub fn misplaced_wall(reason: model.MisplacedWall) -> BadLine {
-  match reason {
-    :below_model => BadLine { message: "the wall covers a bench that's outside the model" }
-    :overlapping => BadLine { message: "an earlier wall covers one of these benches" }
-  }
+  BadLine { message }
 }
-
-pub fn misplaced_column() -> BadLine { BadLine { message: "the column is outside the model" } }
 
 pub fn too_many_calls() -> BadLine {
   BadLine { message: "a connection may open at most {study.max_calls} calls" }

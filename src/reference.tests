@@ -50,7 +50,7 @@ pub fn random_model(
   ore_odds = 1 + rng.below(12)
   for index in 0..grid.block_count() {
     metal = if rng.below(ore_odds) == 0 { rng.below(4) } else { 0 }
-    upload.add(Block {
+    upload.add_block(Block {
       at: grid.position_of(index),
       rock: Rock { tonnes: rng.below(4), metal },
     }) catch _ {

@@ -126,7 +126,7 @@ fn graded_section(grid: Grid, spread: Spread, walls: BenchWalls, grades: [Grade;
     at = grid.position_of(index)
     (half, past) = (2 * at.x / grid.width, 2 * at.x % grid.width)
     metal = grades[half] + (grades[half + 1] - grades[half]) * past / grid.width
-    upload.add(Block { at, rock: Rock { tonnes: 100, metal } })
+    upload.add_block(Block { at, rock: Rock { tonnes: 100, metal } })
   }
 
   upload.finish()

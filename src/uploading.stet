@@ -2,7 +2,7 @@
 import cores
 import server/listener { Connection }
 import ./grid { Column }
-import ./model { Block, Header, Model, Upload, Wall }
+import ./model { Block, Header, Misplaced, Model, Upload, Wall }
 import ./protocol
 import ./reading { Input, is_between_lines, lines_read }
 import ./rules
@@ -33,9 +33,9 @@ pub fn receive_model(edit connection: Connection, edit input: Input) -> Model {
     }
 
     match protocol.parse_upload_line(line) {
-      :block(block) => upload.add(block) catch reason { fail protocol.misplaced(reason) }
-      :wall(wall) => upload.add_wall(wall) catch reason { fail protocol.misplaced_wall(reason) }
-      :keep(column) => upload.keep(column) catch _ { fail protocol.misplaced_column() }
+      :block(block) => upload.add_block(block)
+      :wall(wall) => upload.add_wall(wall)
+      :keep(column) => upload.keep(column)
       :end => {
         model = finish_upload(upload)
         proof upload_says_model(
@@ -47,6 +47,8 @@ pub fn receive_model(edit connection: Connection, edit input: Input) -> Model {
         )
         return model
       }
+    } catch Misplaced(reason) {
+      fail protocol.misplaced(reason)
     }
   }
 }
