@@ -150,7 +150,7 @@ fn Upload.spreads_at(self, bench: Size) -> Spreads {
 
 // A block that wasn't given is air.
 pub fn Upload.finish(self) -> Model {
-  claim rules.is_model_of(result, @header, @given, @walls, @kept_columns)
+  claim rules.is_model_of(result, self)
 
   Header { grid, spread, costs } = @header
   blocks = List.filled_by(grid.block_count(), index => Block {

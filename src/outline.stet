@@ -1,5 +1,5 @@
 // The shape of a pit, as the number of benches that are dug in each column of blocks.
-import ./cone { Cone, Footprint }
+import ./cone { Cone, Footprint, widens }
 import ./grid { Coordinate, Grid, Position }
 import ./rules
 

@@ -2,7 +2,7 @@
 // code that it judges.
 import ./cone { Cone, Direction, Spread, Spreads }
 import ./grid { Column, Grid, Position }
-import ./model { Block, Costs, Header, Model, Price, Rock, Wall }
+import ./model { Block, Costs, Model, Price, Rock, Upload, Wall }
 import ./outline { Outline }
 
 pub spec fn is_in_grid(grid: Grid, at: Position) -> Bool {
@@ -22,21 +22,16 @@ pub spec fn fills_its_grid(model: Model) -> Bool {
 
 // The model holds each block as it was uploaded, with air elsewhere, and each wall likewise, with
 // the header's spread elsewhere. It keeps just the columns that the upload did.
-pub spec fn is_model_of(
-  model: Model,
-  header: Header,
-  given: [Block],
-  walls: [Wall],
-  kept_columns: Set<Column>,
-) -> Bool {
+pub spec fn is_model_of(model: Model, upload: Upload) -> Bool {
+  header = upload.header
   (model.grid, model.spread, model.costs) == (header.grid, header.spread, header.costs)
     and fills_its_grid(model)
-    and identical(model.kept_columns, kept_columns)
-    and (every block in given { model.blocks.has(block) })
-    and (every block in model.blocks { given.has(block) or is_air(block.rock) })
-    and (every wall in walls { has_wall(model, wall) })
+    and identical(model.kept_columns, upload.kept_columns)
+    and (every block in upload.given { model.blocks.has(block) })
+    and (every block in model.blocks { upload.given.has(block) or is_air(block.rock) })
+    and (every wall in upload.walls { has_wall(model, wall) })
     and every bench, spreads in model.cone.spreads {
-      is_all_round(spreads, header.spread) or walls.any(wall => covers(wall, bench))
+      is_all_round(spreads, header.spread) or upload.walls.any(wall => covers(wall, bench))
     }
 }
 

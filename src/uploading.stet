@@ -1,8 +1,7 @@
 // The first part of a connection, in which the client uploads its model.
 import cores
 import server/listener { Connection }
-import ./grid { Column }
-import ./model { Block, Header, Misplaced, Model, Upload, Wall }
+import ./model { Misplaced, Model, Upload }
 import ./protocol
 import ./reading { Input, is_between_lines, lines_read }
 import ./rules
@@ -18,14 +17,7 @@ pub fn receive_model(edit connection: Connection, edit input: Input) -> Model {
   var upload = Upload(protocol.parse_header(input.next(edit connection)))
   loop {
     invariant if is_new {
-      is_between_lines(connection)
-        and says_upload(
-          lines_read(connection),
-          upload.header,
-          upload.given,
-          upload.walls,
-          upload.kept_columns,
-        )
+      is_between_lines(connection) and says_upload(lines_read(connection), upload)
     }
 
     line = input.next(edit connection) catch listener.EndReason.closed {
@@ -38,13 +30,7 @@ pub fn receive_model(edit connection: Connection, edit input: Input) -> Model {
       :keep(column) => upload.keep(column)
       :end => {
         model = finish_upload(upload)
-        proof upload_says_model(
-          lines_read(connection),
-          upload.header,
-          upload.given,
-          upload.walls,
-          model,
-        )
+        proof upload_says_model(lines_read(connection), upload, model)
         return model
       }
     } catch Misplaced(reason) {
@@ -56,9 +42,7 @@ pub fn receive_model(edit connection: Connection, edit input: Input) -> Model {
 // Walls can take seconds to work out, so that's done on a helper thread. A model without any takes
 // about 10 ms, which is less than it could wait for one.
 fn finish_upload(upload: Upload) -> Model {
-  claim if succeeds {
-    rules.is_model_of(result, upload.header, upload.given, upload.walls, upload.kept_columns)
-  }
+  claim if succeeds { rules.is_model_of(result, upload) }
 
   if upload.walls.is_empty() { return upload.finish() }
 

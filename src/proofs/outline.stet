@@ -25,33 +25,26 @@ spec fn is_cleared(
 proof fn column_is_safe(
   outline: Outline,
   grid: Grid,
-  walls: Cone,
+  cone: Cone,
   footprint: Footprint,
   floor: Position,
 ) {
-  require floor.bench < walls.spreads.size, floor.x < grid.width, floor.y < grid.length
-  require rules.has_shape_of(outline, grid), footprint.holds_cone(walls, grid, floor.bench)
+  require floor.bench < cone.spreads.size, floor.x < grid.width, floor.y < grid.length
+  require rules.has_shape_of(outline, grid), footprint.holds_cone(cone, grid, floor.bench)
   require every y in 0..grid.length {
     every x in 0..grid.width { is_cleared(outline, footprint, floor, x, y) }
   }
 
   claim every at: Position {
     if at.x == floor.x and at.y == floor.y and at.bench <= floor.bench {
-      rules.is_uncovered(grid, walls, outline, at)
+      rules.is_uncovered(grid, cone, outline, at)
     }
   } by {
     prove every upper: Position {
-      if rules.is_in_cone(walls, at, upper) { rules.is_in_cone(walls, floor, upper) }
+      if rules.is_in_cone(cone, at, upper) { rules.is_in_cone(cone, floor, upper) }
     } by {
-      cone.widens(
-        walls,
-        upper.bench,
-        upper.bench,
-        at.bench,
-        floor.bench,
-        upper.x - at.x,
-        upper.y - at.y,
-      )
+      (dx, dy) = (upper.x - at.x, upper.y - at.y)
+      widens(cone, upper.bench, upper.bench, at.bench, floor.bench, dx, dy)
     }
   }
 }
