@@ -118,10 +118,10 @@ fn send_answer(edit connection: Connection, answer: Answer) {
 
   // Each of its calls gets a whole reply.
   claim before Connection.send(_, sent) { wire.says_answer(sent, answer) }
-  claim before Connection.send(_, _) { Connection.send.calls.size < answer.call_count }
-  claim if succeeds { Connection.send.calls.size == answer.call_count }
+  claim before Connection.send(_, _) { Connection.send.calls.size < answer.calls_answered }
+  claim if succeeds { Connection.send.calls.size == answer.calls_answered }
   claim fails == (Connection.send failed _)
 
   reply = protocol.pit_reply(answer)
-  for _ in 0..answer.call_count { connection.send(reply) }
+  for _ in 0..answer.calls_answered { connection.send(reply) }
 }

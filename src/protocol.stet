@@ -143,7 +143,7 @@ pub fn pit_reply(answer: Answer) -> Text {
 fn totals_line(answer: Answer) -> Text {
   claim wire.says_totals(result, answer) and not result.has('\n')
 
-  Answer { pit, searched, call_count: _ } = answer
+  Answer { pit, searched, calls_answered: _ } = answer
   line_of([
     "pit",
     "{pit.price}",

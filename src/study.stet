@@ -17,7 +17,7 @@ const max_running = 4
 // It's unique because going back to a copy would lose calls, or answer them again.
 pub unique type Study {
   pub readonly model: Model,
-  call_count: Int = 0,
+  calls_opened: Int = 0,
   unanswered: List<Price> = [],  // one for each open call, in rising order
   running: List<Job> = [],
   finished: List<Pit> = [],
@@ -32,11 +32,18 @@ type Job { price: Price, search: Frozen<Search>? = none }
 
 pub data Answer {
   pit: Pit,
-  searched: Size,    // how many blocks other calls' pits had left undecided at the end
-  call_count: Size,  // how many calls it answers
+  searched: Size,        // how many blocks other calls' pits had left undecided at the end
+  calls_answered: Size,  // all those that were open at its price
 }
 
 type Progress = paused(Frozen<Search>) | found(Pit, searched: Size)
+
+spec fn Progress.is_right_for(self, model: Model, job: Job) -> Bool {
+  match self {
+    :paused(_) => true
+    :found(found, _) => found.price == job.price and found.is_right_for(model)
+  }
+}
 
 pub data TooManyCalls {}
 
@@ -44,10 +51,10 @@ pub data TooManyCalls {}
 pub spec fn Study.owed(self, price: Price) -> Int { @unanswered.count(other => other == price) }
 
 // The number of calls that have been opened, whether or not they've been answered.
-pub spec fn Study.opened(self) -> Int { @call_count }
+pub spec fn Study.opened(self) -> Int { @calls_opened }
 
-spec fn calls_answered(answers: [Answer], price: Price) -> Int {
-  answers.sum(answer => if answer.pit.price == price { answer.call_count } else { 0 })
+spec fn answered_at(answers: [Answer], price: Price) -> Int {
+  answers.sum(answer => if answer.pit.price == price { answer.calls_answered } else { 0 })
 }
 
 pub fn Study.new(take model: Model) -> Study {
@@ -80,8 +87,8 @@ pub fn Study.open(edit self, price: Price) {
   claim succeeds == ((old self).opened() < 500)
   claim @opened() == (old self).opened() + Int(succeeds)
 
-  if @call_count >= max_calls { fail TooManyCalls {} }
-  @call_count += 1
+  if @calls_opened >= max_calls { fail TooManyCalls {} }
+  @calls_opened += 1
   @unanswered.insert(@unanswered.partition_point(other => other <= price), price)
 }
 
@@ -92,46 +99,20 @@ pub fn Study.run_round(edit self, effort: Int) -> List<Answer> {
 
   // A call stops being owed only by being answered, and nothing is answered that wasn't owed.
   claim every price: Price {
-    (old self).owed(price) == @owed(price) + calls_answered(result, price)
+    (old self).owed(price) == @owed(price) + answered_at(result, price)
   }
 
   // No call is left waiting for a pit that has just been found.
   claim every answer in result { @owed(answer.pit.price) == 0 }
 
+  @start_jobs()
+  @settle(cores.map(@running, job => @advance(job, effort)))
+}
+
+fn Study.start_jobs(edit self) {
   while @running.size < max_running and @next_to_start() is some(price) {
     @running.push(Job { price })
   }
-
-  progress = cores.map(@running, job => @advance(job, effort))
-
-  var answers = List<Answer>(), unfinished = List<Job>()
-  for index, job in @running {
-    invariant every price: Price {
-      (old self).owed(price) == @owed(price) + calls_answered(answers, price)
-    }
-
-    invariant every price: Price {
-      unfinished.count(each => each.price == price)
-        <= @running[..index].count(each => each.price == price)
-    }
-
-    match progress[index] {
-      :paused(search) => unfinished.push(Job { price: job.price, search })
-      :found(pit, searched) => {
-        answers.push(Answer {
-          pit,
-          searched,
-          call_count: @unanswered.count(price => price == job.price),
-        })
-
-        @unanswered.retain(price => price != job.price)
-      }
-    }
-  }
-
-  @running = unfinished
-  @finished.append(answers.map(answer => answer.pit))
-  answers
 }
 
 // The prices that have started cut the waiting ones into runs. This picks the middle of the longest
@@ -142,13 +123,13 @@ fn Study.next_to_start(self) -> Price? {
   var waiting = @unanswered.filter(price => not @running.any(job => job.price == price))
   waiting.dedup()
   started = @running.map(job => job.price) + @finished.map(pit => pit.price)
-  runs = waiting.chunks_by(price => started.count(other => other < price)).list()
-  longest = try runs.find_max_by(run => run.size)
-  waiting[runs[..longest].sum(run => run.size) + runs[longest].size / 2]
+  runs = waiting.chunks_by(price => started.count(other => other < price))
+  longest = try runs.max_by(run => run.size)
+  longest[longest.size / 2]
 }
 
 fn Study.advance(self, job: Job, effort: Int) -> Progress {
-  claim if result is :found(found, _) { found.price == job.price and found.is_right_for(@model) }
+  claim result.is_right_for(@model, job)
 
   bounds = Bounds(@model, job.price, @finished)
   var search = if job.search is some(paused) {
@@ -163,4 +144,42 @@ fn Study.advance(self, job: Job, effort: Int) -> Progress {
   found = pit.certify(@model, job.price, bounds, search.proposal(@model, bounds))
     else panic("a search ended with a pit that its flow doesn't support")
   :found(found, search.undecided.size)
+}
+
+// Takes each running job's progress. Those that have found their pits end, and answer their calls.
+fn Study.settle(edit self, progress: [Progress]) -> List<Answer> {
+  proved require progress.size == @running.size
+  proved require every index, job in @running { progress[index].is_right_for(@model, job) }
+  claim every answer in result {
+    answer.pit.is_right_for(@model) and @owed(answer.pit.price) == 0
+  }
+
+  claim every price: Price {
+    (old self).owed(price) == @owed(price) + answered_at(result, price)
+  }
+
+  var answers = List<Answer>(), unfinished = List<Job>()
+  for index, job in @running {
+    invariant every price: Price {
+      (old self).owed(price) == @owed(price) + answered_at(answers, price)
+    }
+
+    invariant every price: Price {
+      unfinished.count(each => each.price == price)
+        <= @running[..index].count(each => each.price == price)
+    }
+
+    match progress[index] {
+      :paused(search) => unfinished.push(Job { price: job.price, search })
+      :found(pit, searched) => {
+        calls_answered = @unanswered.count(price => price == job.price)
+        answers.push(Answer { pit, searched, calls_answered })
+        @unanswered.retain(price => price != job.price)
+      }
+    }
+  }
+
+  @running = unfinished
+  @finished.append(answers.map(answer => answer.pit))
+  answers
 }

@@ -40,7 +40,7 @@ test "however calls and rounds interleave, each call gets its own best pit, once
 
   answers.append(run_to_end(edit study, 50))
   pits = answers
-    .flat_map(answer => List.filled(answer.call_count, answer.pit))
+    .flat_map(answer => List.filled(answer.calls_answered, answer.pit))
     .sorted_by(pit => pit.price)
   expect pits.map(pit => pit.price) == asked.sorted()
 
@@ -89,7 +89,7 @@ test "a price that's been answered needs no search" {
   study.open(7)
   first = run_to_end(edit study, 1000)
   study.open(7)
-  expect study.run_round(1) == [Answer { pit: first[0].pit, searched: 0, call_count: 1 }]
+  expect study.run_round(1) == [Answer { pit: first[0].pit, searched: 0, calls_answered: 1 }]
 }
 
 test "four calls at a slow price don't hold up a quick one" {
