@@ -99,8 +99,7 @@ pub data Proposal { outline: Outline, payments: List<Payment> }
 //
 // Any pit that digs a block also digs the blocks that it pays, so payments can't lower a pit's
 // score. If they leave no debt inside this pit and no surplus outside it, no other pit can beat it.
-// Blocks that the bounds decide only have to be on the side that the bounds say. Kept rock only
-// has to be outside: no pit can dig it, so it may be paid any amount.
+// Kept rock only has to be outside: no pit can dig it, so it may be paid any amount.
 pub fn certify(model: Model, price: Price, bounds: Bounds, proposal: Proposal) -> Pit? {
   proved require bounds.hold_at(model, price)
   claim if result is some(pit) { pit.price == price and pit.is_right_for(model) }
@@ -111,17 +110,25 @@ pub fn certify(model: Model, price: Price, bounds: Bounds, proposal: Proposal) -
   balances = try balances_after(model, price, proposal)
   for index, block in model.blocks {
     is_dug = outline.holds(block.at)
-    is_settled = match bounds.verdict(block.at) {
-      _ if model.is_kept[index] => not is_dug
-      some(verdict) => is_dug == verdict
-      none => if is_dug { balances[index] >= 0 } else { balances[index] <= 0 }
+    is_right = if model.is_kept[index] {
+      not is_dug
+    } else {
+      is_settled(is_dug, bounds.verdict(block.at), balances[index])
     }
 
-    if not is_settled { return none }
+    if not is_right { return none }
   }
 
   proof settled_pit_is_best(model, price, bounds, outline, as_amounts(balances))
   weigh(model, price, outline)
+}
+
+// A block that the bounds decide only has to be on the side that they say.
+fn is_settled(is_dug: Bool, verdict: Bool?, balance: i128) -> Bool {
+  match verdict {
+    some(must_be_dug) => is_dug == must_be_dug
+    none => if is_dug { balance >= 0 } else { balance <= 0 }
+  }
 }
 
 // Each block's score after the payments, or none if one of them isn't allowed.

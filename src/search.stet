@@ -20,6 +20,10 @@ const decided: Label = -1  // the label of a block that the bounds have taken ou
 // it, or any block that needs it.
 const kept_score = -i128(100 * max_price * max_metal) * max_blocks * score_scale
 
+fn search_score(model: Model, node: NodeId, price: Price) -> i128 {
+  if model.is_kept[node] { kept_score } else { model.score(node, price) }
+}
+
 pub type Search {
   pub readonly price: Price,
   pub readonly undecided: List<NodeId>,  // the blocks that are still being searched
@@ -68,11 +72,7 @@ pub fn Search.narrow(edit self, model: Model, bounds: Bounds) {
 
 // Dropping a block can leave a deficit anywhere, so no label from before that can be relied on.
 fn Search.restart_labels(edit self, model: Model) {
-  @forest.reweigh(@undecided, node => if model.is_kept[node] {
-    kept_score
-  } else {
-    model.score(node, @price)
-  })
+  @forest.reweigh(@undecided, node => search_score(model, node, @price))
 
   for node in @undecided {
     @labels[node] = 0
