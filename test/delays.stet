@@ -4,11 +4,11 @@ import decimal
 import net
 import random
 import tasks
-import ./harness { listen }
+import ./harness { Grid, block, listen }
 
 fn main() {
   server = harness.start()
-  check_served_during([harness.awkward_upload])
+  check_served_during([harness.awkward_upload()])
   check_served_during(drawn_uploads())
   check_repeated_price()
   harness.stop(server)
@@ -79,13 +79,15 @@ fn read_lines(client: net.Conn, count: Size) -> Text {
 
 // This vein takes about 20 s to search at 10.00.
 fn check_repeated_price() {
-  var upload = "model 50 50 100 spread 1.19 mining 1 milling 0\n"
-  for index in 0..250_000 {
-    metal = if index % 50 == 25 { 5000 } else { 0 }
-    upload.add("block {index % 50} {index / 50 % 50} {index / 2500} 1000 {metal}\n")
-  }
+  grid = Grid { width: 50, length: 50, benches: 100 }
+  upload = harness.upload(
+    grid,
+    "spread 1.19 mining 1 milling 0",
+    "",
+    at => block(at, tonnes: 1000, metal: if at.x == 25 { 5000 } else { 0 }),
+  )
 
-  client = harness.send(upload + "end\n" + "price 10\n".repeat(4))
+  client = harness.send(upload + "price 10\n".repeat(4))
   first = client.next() else panic("the model got no reply")
   _ = tasks.sleep(500ms)
   client.add("price 0\n".bytes)

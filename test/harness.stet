@@ -3,13 +3,12 @@ import exec
 import net
 import settings
 
-// These walls take over a second to accept.
-pub const awkward_upload = "model 20 50 250 spread 1 mining 1 milling 0\n"
-  + "wall 1 249 north 0.99 east 3.59 south 0.99 west 3.59\nend\n"
+pub data Grid { width: Size, length: Size, benches: Size }
+pub data Position { x: Int, y: Int, bench: Int }
 
 pub data Heard { text: Text, was_reset: Bool }
 
-pub fn server_port() -> net.Port { settings.port("PORT") else panic("PORT isn't set") }
+fn server_port() -> net.Port { settings.port("PORT") else panic("PORT isn't set") }
 
 // Returns once the server is listening.
 pub fn start(options: exec.Start = exec.Start { output: :pipe, error: :inherit }) -> exec.Child {
@@ -41,4 +40,39 @@ pub fn listen(client: net.Conn, first: [u8] = []) -> Heard {
   }
 
   Heard { text: received.utf8_lossy(), was_reset }
+}
+
+// Sends everything, closes the sending side, and reads until the server closes its own.
+pub fn exchange(request: Str) -> Text {
+  client = send(request)
+  Net.shutdown(client)
+  heard = listen(client)
+  if heard.was_reset { panic("a connection was reset") }
+  heard.text
+}
+
+// A whole upload. `terms` are its spread and costs, and `other_lines` come before the blocks.
+// `lines_at` is called for each position in turn, along each row and from the top bench down.
+pub fn upload(grid: Grid, terms: Str, other_lines: Str, lines_at: fn(Position) -> Text) -> Text {
+  var text = "model {grid.width} {grid.length} {grid.benches} {terms}\n{other_lines}"
+  for bench in 0..grid.benches {
+    for y in 0..grid.length {
+      for x in 0..grid.width { text.add(lines_at(Position { x, y, bench })) }
+    }
+  }
+
+  text + "end\n"
+}
+
+pub fn block(at: Position, tonnes: Int, metal: Int) -> Text {
+  "block {at.x} {at.y} {at.bench} {tonnes} {metal}\n"
+}
+
+pub const awkward_grid = Grid { width: 20, length: 50, benches: 250 }
+
+// Of the walls that were tried, these take the most basic steps, about two for each block. They
+// take over a second to accept.
+pub fn awkward_upload(blocks: Str = "") -> Text {
+  wall = "wall 1 249 north 0.99 east 3.59 south 0.99 west 3.59\n"
+  upload(awkward_grid, "spread 1 mining 1 milling 0", wall + blocks, _ => "")
 }

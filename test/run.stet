@@ -1,9 +1,8 @@
 // Runs the largest models through the built server, over real sockets.
 import exec
-import net
 import random
 import tasks
-import ./harness
+import ./harness { Grid, Position, block, exchange }
 
 type Money = Decimal(2)
 
@@ -12,45 +11,45 @@ data Pit { price: Money, tonnes: Int, value: Money, searched: Int, depths: List<
 const block_tonnes = 1000
 
 fn main() {
-  with_server(memory: "2G", port => {
+  with_server(memory: "2G", () => {
     _ = tasks.all(
-      () => check_walled_deposit(port),
-      () => check_road(port),
-      () => check_largest_numbers(port, walls: ""),
-      () => check_largest_numbers(port, walls: wall_on_every_bench()),
-      () => check_cut_short(port),
-      () => check_every_column_kept(port),
+      () => check_walled_deposit(),
+      () => check_road(),
+      () => check_largest_numbers(walls: ""),
+      () => check_largest_numbers(walls: wall_on_every_bench()),
+      () => check_cut_short(),
+      () => check_every_column_kept(),
     )
   })
 
   // This one has memory for just one client.
-  with_server(memory: "320M", port => {
-    check_rising_grade(port)
-    check_awkward_walls(port)
-    check_one_kept_block(port)
-    check_lost_client(port, stops_sending: false)
-    check_lost_client(port, stops_sending: true)
+  with_server(memory: "320M", () => {
+    check_rising_grade()
+    check_awkward_walls()
+    check_one_kept_block()
+    check_lost_client(stops_sending: false)
+    check_lost_client(stops_sending: true)
   })
 }
 
-fn with_server<E>(memory: Setting, check: fn(net.Port) fails E) {
+fn with_server<E>(memory: Setting, check: fn() fails E) {
   server = harness.start(exec.Start {
     output: :pipe,
     error: :inherit,
     settings: [exec.EnvVar { name: "STET_MEMORY", value: memory }],
   })
 
-  check(harness.server_port())
+  check()
   harness.stop(server)
 }
 
 // No wall here is steeper than the model's own spread.
-fn check_walled_deposit(port: net.Port) {
+fn check_walled_deposit() {
   walls = "wall 12 20 north 1.2 east 1.6 south 1.2 west 1.2\n"
     + "wall 0 3 north 1.8 east 2.5 south 1.7 west 1.9\n"
     + "wall 4 9 north 1.3 east 1.75 south 1.2 west 1.43\n"
 
-  (steep, flat) = (check_deposit(port, ""), check_deposit(port, walls))
+  (steep, flat) = (check_deposit(""), check_deposit(walls))
   for i, pit in flat {
     if pit.value > steep[i].value { panic("flatter walls made a pit worth more") }
   }
@@ -59,9 +58,9 @@ fn check_walled_deposit(port: net.Port) {
 }
 
 // The road runs north through the ore body, and the wall has to slope away from it on both sides.
-fn check_road(port: net.Port) {
+fn check_road() {
   road_x = 40
-  pits = check_deposit(port, List.filled_by(100, y => "keep {road_x} {y}\n").join(""))
+  pits = check_deposit(List.filled_by(100, y => "keep {road_x} {y}\n").join(""))
   if pits[39].tonnes == 0 { panic("nothing was dug beside the road") }
   for pit in pits {
     for column, depth in pit.depths {
@@ -73,30 +72,26 @@ fn check_road(port: net.Port) {
 
 // Forty prices at once, on an ore body in 250,000 blocks. Returns their pits, from the lowest
 // price.
-fn check_deposit(port: net.Port, other_lines: Str) -> List<Pit> {
-  var rng = random.new(1), metals = List<Int>()
-  for index in 0..250_000 {
-    (x, y, bench) = (index % 100, index / 100 % 100, index / 10_000)
-    richness = 3000 - 4 * ((x - 50).pow(2) + (y - 50).pow(2)) - 20 * (bench - 15).pow(2)
-    metals.push(if richness > 0 { rng.below(richness) } else { 0 })
-  }
+fn check_deposit(other_lines: Str) -> List<Pit> {
+  grid = Grid { width: 100, length: 100, benches: 25 }
+  var rng = random.new(1), metals = List<(Position, Int)>()
+  upload = harness.upload(grid, "spread 1.2 mining 2 milling 8", other_lines, at => {
+    richness = 3000 - 4 * ((at.x - 50).pow(2) + (at.y - 50).pow(2)) - 20 * (at.bench - 15).pow(2)
+    metal = if richness > 0 { rng.below(richness) } else { 0 }
+    metals.push((at, metal))
+    block(at, block_tonnes, metal)
+  })
 
-  var upload = "model 100 100 25 spread 1.2 mining 2 milling 8\n{other_lines}"
-  for index, metal in metals {
-    upload.add("block {index % 100} {index / 100 % 100} {index / 10_000} {block_tonnes} {metal}\n")
-  }
-
-  upload.add("end\n")
   prices = List.filled_by(40, i => Money(5 + i))
-  pits = ask(port, upload, 100, prices).sorted_by(pit => pit.price)
+  pits = ask(upload, 100, prices).sorted_by(pit => pit.price)
   if pits.map(pit => pit.price) != prices { panic("each price wasn't answered once") }
   if pits[0].tonnes == pits[39].tonnes { panic("the pit didn't grow") }
   if pits.sum(pit => pit.searched) > 10 * 250_000 { panic("the searches weren't narrowed") }
 
   for i, pit in pits {
     var tonnes = 0, value: Money = 0
-    for index, metal in metals {
-      if index / 10_000 >= pit.depths[index % 10_000] { continue }
+    for (at, metal) in metals {
+      if at.bench >= pit.depths[100 * at.y + at.x] { continue }
       tonnes += block_tonnes
       value += max(pit.price * metal - Money(8 * block_tonnes), 0) - Money(2 * block_tonnes)
     }
@@ -107,7 +102,7 @@ fn check_deposit(port: net.Port, other_lines: Str) -> List<Pit> {
     }
   }
 
-  alone = ask(port, upload, 100, [prices[14]])
+  alone = ask(upload, 100, [prices[14]])
   if alone != [Pit { ..pits[14], searched: 250_000 }] { panic("narrowing changed an answer") }
   pits
 }
@@ -122,30 +117,31 @@ fn wall_on_every_bench() -> Text {
     .join("")
 }
 
-// The most blocks, with the most metal, at the highest price, and as many calls as are allowed.
-fn check_largest_numbers(port: net.Port, walls: Str) {
-  var upload = "model 250 4 250 spread 4 mining 0.01 milling 0\n{walls}"
-  for index in 0..250_000 {
-    upload.add("block {index % 250} {index / 250 % 4} {index / 1000} 1000000 1000000\n")
-  }
+const deep_grid = Grid { width: 250, length: 4, benches: 250 }
 
-  upload.add("end\n")
+fn richest_block(at: Position) -> Text { block(at, tonnes: 1_000_000, metal: 1_000_000) }
+
+// The most blocks, with the most metal, at the highest price, and as many calls as are allowed.
+fn check_largest_numbers(walls: Str) {
+  upload =
+    harness.upload(deep_grid, "spread 4 mining 0.01 milling 0", walls, at => richest_block(at))
   prices = List.filled_by(500, i => Money(100_000 - i))
-  pits = ask(port, upload, 4, prices).sorted_by(pit => -pit.price)
+  pits = ask(upload, 4, prices).sorted_by(pit => -pit.price)
   if pits.map(pit => pit.price) != prices { panic("each price wasn't answered once") }
   if pits[0].value != 24_999_997_500_000_000 { panic("the largest value is wrong") }
   if not pits.all(pit => pit.tonnes == 250_000_000_000) { panic("the largest tonnage is wrong") }
 }
 
 // One kept tonne at a corner is in the cones of most of the richest model's blocks.
-fn check_one_kept_block(port: net.Port) {
-  var upload = "model 250 4 250 spread 4 mining 0 milling 0\nblock 0 0 0 1 0\nkeep 0 0\n"
-  for index in 0..250_000 {
-    if index % 1000 == 0 { continue }
-    upload.add("block {index % 250} {index / 250 % 4} {index / 1000} 1000000 1000000\n")
-  }
+fn check_one_kept_block() {
+  upload = harness.upload(
+    deep_grid,
+    "spread 4 mining 0 milling 0",
+    "block 0 0 0 1 0\nkeep 0 0\n",
+    at => if (at.x, at.y) == (0, 0) { "" } else { richest_block(at) },
+  )
 
-  pits = ask(port, upload + "end\n", 4, [0.01, 1, 99_999.99, 100_000])
+  pits = ask(upload, 4, [0.01, 1, 99_999.99, 100_000])
   expected = List.filled_by(1000, column => {
     (x, y) = (column % 250, column / 250)
     250.partition_point(bench => (4 * bench).pow(2) < x * x + y * y)
@@ -157,64 +153,63 @@ fn check_one_kept_block(port: net.Port) {
 }
 
 // The most columns, each kept four times.
-fn check_every_column_kept(port: net.Port) {
-  var upload = "model 250 250 4 spread 1 mining 0 milling 0\n"
-  for index in 0..250_000 {
-    column = "{index % 250} {index / 250 % 250}"
-    upload.add("block {column} {index / 62_500} 1 1000000\nkeep {column}\n")
-  }
+fn check_every_column_kept() {
+  grid = Grid { width: 250, length: 250, benches: 4 }
+  upload = harness.upload(
+    grid,
+    "spread 1 mining 0 milling 0",
+    "",
+    at => block(at, tonnes: 1, metal: 1_000_000) + "keep {at.x} {at.y}\n",
+  )
 
-  [pit] = ask(port, upload + "end\n", 250, [100_000]) else panic("the price wasn't answered once")
+  [pit] = ask(upload, 250, [100_000]) else panic("the price wasn't answered once")
   if pit.value != 0 or pit.depths != List.filled(62_500, 0) { panic("kept rock was dug") }
 }
 
 // Ore at one end pays for waste at the other, so searches are slow and reach high labels.
-fn rising_grade(width: Int, length: Int, benches: Int, spread: Str) -> Text {
-  var upload = "model {width} {length} {benches} spread {spread} mining 1 milling 0\n"
-  for index in 0..width * length * benches {
-    (x, row) = (index % width, index / width)
-    metal = 2000 * x / (width - 1)
-    upload.add("block {x} {row % length} {row / length} {block_tonnes} {metal}\n")
-  }
-
-  upload + "end\n"
+fn rising_grade(grid: Grid, spread: Str) -> Text {
+  harness.upload(
+    grid,
+    "spread {spread} mining 1 milling 0",
+    "",
+    at => block(at, block_tonnes, metal: 2000 * at.x / (grid.width - 1)),
+  )
 }
 
-fn check_rising_grade(port: net.Port) {
+fn check_rising_grade() {
   prices: List<Money> = [0.99, 1, 1.01, 1.02]
-  pits = ask(port, rising_grade(250, 10, 100, spread: "0.5"), 10, prices)
+  grid = Grid { width: 250, length: 10, benches: 100 }
+  pits = ask(rising_grade(grid, spread: "0.5"), 10, prices)
   if pits.map(pit => pit.price).sorted() != prices { panic("each price wasn't answered once") }
 }
 
-// Of the walls that were tried, these take the most basic steps, about two for each block. Four
-// searches then run at once, for one block of ore under air.
-fn check_awkward_walls(port: net.Port) {
-  upload = "model 20 50 250 spread 1 mining 1 milling 0\n"
-    + "wall 1 249 north 0.99 east 3.59 south 0.99 west 3.59\nblock 10 25 100 1 1\nend\n"
-  pits = ask(port, upload, 50, [2, 3, 4, 5]).sorted_by(pit => pit.price)
+// Four searches run at once under the costliest walls, for one block of ore under air.
+fn check_awkward_walls() {
+  upload = harness.awkward_upload("block 10 25 100 1 1\n")
+  pits = ask(upload, 50, [2, 3, 4, 5]).sorted_by(pit => pit.price)
   if pits.map(pit => pit.value) != [1, 2, 3, 4] { panic("the ore wasn't dug at each price") }
 }
 
 // A client is lost early in a search of about a minute, and its place has to go to the next.
-fn check_lost_client(port: net.Port, stops_sending: Bool) {
-  client = net.connect("127.0.0.1", port)
-  client.add((rising_grade(31, 32, 250, spread: "0.7") + "price 1\n").bytes)
+fn check_lost_client(stops_sending: Bool) {
+  grid = Grid { width: 31, length: 32, benches: 250 }
+  client = harness.send(rising_grade(grid, spread: "0.7") + "price 1\n")
   if client.next()?.starts_with("ready") != true { panic("the model was refused") }
   if stops_sending { Net.shutdown(client) }
   _ = tasks.sleep(500ms)
-  if has_room(port) { panic("the server has room for a second client") }
+  if has_room() { panic("the server has room for a second client") }
 
   Net.reset_on_close(client)
   Net.close(client)
   deadline = Clock.monotonic() + 10s
-  while not has_room(port) {
+  while not has_room() {
     if Clock.monotonic() > deadline { panic("a lost client's search went on") }
     _ = tasks.sleep(100ms)
   }
 }
 
-fn has_room(port: net.Port) -> Bool {
-  match exchange(port, "model 1 1 1 spread 1 mining 0 milling 0\nend\n") {
+fn has_room() -> Bool {
+  match exchange("model 1 1 1 spread 1 mining 0 milling 0\nend\n") {
     "ready 1\n" => true
     "error the server is full\n" => false
     else => panic("a model was neither accepted nor turned away")
@@ -222,32 +217,21 @@ fn has_room(port: net.Port) -> Bool {
 }
 
 // A real socket has lost a half-closed client's last reply where a simulated one didn't.
-fn check_cut_short(port: net.Port) {
+fn check_cut_short() {
   blocks = "model 1 1 1 spread 1 mining 0 milling 0\nblock 0 0 0 1 1\n"
-  if exchange(port, blocks) != "error line 3: the input ended partway through the upload\n" {
+  if exchange(blocks) != "error line 3: the input ended partway through the upload\n" {
     panic("an unfinished upload wasn't reported")
   }
 
   expected = "ready 1\npit 1.00 tonnes 1 value 1.00 searched 1\n1\n"
     + "error line 5: the input ended partway through a line\n"
-  if exchange(port, blocks + "end\nprice 1\nprice 2") != expected {
+  if exchange(blocks + "end\nprice 1\nprice 2") != expected {
     panic("an unfinished call wasn't reported")
   }
 }
 
-// Sends everything, closes the sending side, and reads until the server closes its own.
-fn exchange(port: net.Port, request: Str) -> Text {
-  client = net.connect("127.0.0.1", port)
-  client.add(request.bytes)
-  Net.shutdown(client)
-
-  var received = List<u8>()
-  while client.next() is some(piece) { received.extend(piece) }
-  received.utf8_lossy()
-}
-
-fn ask(port: net.Port, upload: Str, row_count: Size, prices: [Money]) -> List<Pit> {
-  text = exchange(port, upload + prices.map(price => "price {price}\n").join(""))
+fn ask(upload: Str, row_count: Size, prices: [Money]) -> List<Pit> {
+  text = exchange(upload + prices.map(price => "price {price}\n").join(""))
   lines = text.lines()
   if lines[0] != "ready 250000" { panic("the model was refused") }
   lines[1..].chunks(1 + row_count).map(reply => parse_pit(reply))

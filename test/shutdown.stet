@@ -3,7 +3,7 @@
 import exec
 import random
 import tasks
-import ./harness { Heard, listen }
+import ./harness { Grid, Heard, block, listen }
 
 fn main() {
   brief = stop_during(scattered_ore(side: 20) + calls(8))
@@ -20,7 +20,7 @@ fn main() {
 
 fn check_stop_during_upload() {
   server = harness.start()
-  client = harness.send(harness.awkward_upload)
+  client = harness.send(harness.awkward_upload())
   _ = tasks.sleep(300ms)
   (_, heard) = tasks.all(() => harness.stop(server), () => listen(client))
   if heard.was_reset
@@ -54,15 +54,15 @@ fn check_answered(heard: Heard) {
   if heard.was_reset or heard.text.count("pit") != 8 { panic("a closed terminal cut calls off") }
 }
 
-// Scattered ore under the widest cone is the slowest kind to search.
-fn scattered_ore(side: Int) -> Text {
-  var rng = random.new(1), upload = "model {side} {side} 25 spread 4 mining 2 milling 8\n"
-  for index in 0..side * side * 25 {
+// Each price takes a short search, so the model's size and the number of calls set how long it all
+// takes.
+fn scattered_ore(side: Size) -> Text {
+  var rng = random.new(1)
+  grid = Grid { width: side, length: side, benches: 25 }
+  harness.upload(grid, "spread 4 mining 2 milling 8", "", at => {
     metal = if rng.below(20) == 0 { rng.below(3000) } else { 0 }
-    upload.add("block {index % side} {index / side % side} {index / side / side} 1000 {metal}\n")
-  }
-
-  upload + "end\n"
+    block(at, 1000, metal)
+  })
 }
 
 fn calls(count: Size) -> Text {
