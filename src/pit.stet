@@ -99,7 +99,7 @@ pub data Proposal { outline: Outline, payments: List<Payment> }
 //
 // Any pit that digs a block also digs the blocks that it pays, so payments can't lower a pit's
 // score. If they leave no debt inside this pit and no surplus outside it, no other pit can beat it.
-// Kept rock only has to be outside: no pit can dig it, so it may be paid any amount.
+// Kept rock, and blocks that the bounds decide, only have to be on the right side.
 pub fn certify(model: Model, price: Price, bounds: Bounds, proposal: Proposal) -> Pit? {
   proved require bounds.hold_at(model, price)
   claim if result is some(pit) { pit.price == price and pit.is_right_for(model) }
@@ -110,25 +110,19 @@ pub fn certify(model: Model, price: Price, bounds: Bounds, proposal: Proposal) -
   balances = try balances_after(model, price, proposal)
   for index, block in model.blocks {
     is_dug = outline.holds(block.at)
-    is_right = if model.is_kept[index] {
-      not is_dug
+    is_settled = if model.is_kept[index] {
+      not is_dug  // No pit can dig kept rock, so it may be paid any amount.
+    } else if bounds.verdict(block.at) is some(must_be_dug) {
+      is_dug == must_be_dug
     } else {
-      is_settled(is_dug, bounds.verdict(block.at), balances[index])
+      if is_dug { balances[index] >= 0 } else { balances[index] <= 0 }
     }
 
-    if not is_right { return none }
+    if not is_settled { return none }
   }
 
   proof settled_pit_is_best(model, price, bounds, outline, as_amounts(balances))
   weigh(model, price, outline)
-}
-
-// A block that the bounds decide only has to be on the side that they say.
-fn is_settled(is_dug: Bool, verdict: Bool?, balance: i128) -> Bool {
-  match verdict {
-    some(must_be_dug) => is_dug == must_be_dug
-    none => if is_dug { balance >= 0 } else { balance <= 0 }
-  }
 }
 
 // Each block's score after the payments, or none if one of them isn't allowed.
