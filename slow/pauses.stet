@@ -4,10 +4,12 @@
 //     stet build && PROGRAM=tmp/main PORT=7071 stet run slow/pauses.stet
 import net
 import tasks
-import /test/harness { listen }
+import /test/harness { Grid, Heard, Money, listen }
 
 // The server may see no sign of a read that doesn't empty the client's buffer of 128 KB.
 const visible_read = 150_000
+
+const grid = Grid { width: 250, length: 250, benches: 1 }
 
 fn main() {
   server = harness.start()
@@ -18,7 +20,11 @@ fn main() {
     () => check_model_is_kept(calls: 40, pauses: [9m]),
     () => check_model_is_kept(calls: 40, pauses: List.filled(150, 1s), bytes_between: 1000),
     () => check_model_is_kept(calls: 3, pauses: [7m, 7m]),
-    () => tasks.map(["", "?\n"], last_line => check_last_answers_arrive(last_line)),
+    () => check_last_answers_arrive(last_line: "", error: ""),
+    () => check_last_answers_arrive(
+      last_line: "?\n",
+      error: "error line 6: expected price PRICE\n",
+    ),
     () => tasks.map([3, 40], calls => check_reset(calls)),
   )
 
@@ -27,7 +33,7 @@ fn main() {
 
 fn ask(calls: Size) -> net.Conn {
   prices = List.filled_by(calls, i => "price {i + 1}\n").join("")
-  harness.send("model 250 250 1 spread 1 mining 1 milling 0\nend\n" + prices)
+  harness.send(harness.upload(grid, "spread 1 mining 1 milling 0", "", _ => "") + prices)
 }
 
 fn check_model_is_kept(calls: Size, pauses: [Duration], bytes_between: Int = visible_read) {
@@ -48,12 +54,12 @@ fn check_model_is_kept(calls: Size, pauses: [Duration], bytes_between: Int = vis
   check_answers(listen(client, received), calls + 1)
 }
 
-fn check_last_answers_arrive(last_line: Str) {
+fn check_last_answers_arrive(last_line: Str, error: Str) {
   client = ask(3)
   client.add(last_line.bytes)
   Net.shutdown(client)
   _ = tasks.sleep(590s)
-  check_answers(listen(client), 3)
+  check_answers(listen(client), 3, error)
 }
 
 fn check_reset(calls: Size) {
@@ -62,12 +68,12 @@ fn check_reset(calls: Size) {
   if not listen(client).was_reset { panic("a client that read nothing wasn't reset") }
 }
 
-fn check_answers(heard: harness.Heard, calls: Size) {
-  row = List.filled(250, "0").join(" ") + "\n"
-  if heard.was_reset or heard.text.count(row) != 250 * calls { panic("a pause lost an answer") }
-  for price in 1..=calls {
-    if heard.text.count("pit {price}.00 tonnes 0 value 0.00 ") != 1 {
-      panic("each price wasn't answered once")
-    }
+fn check_answers(heard: Heard, calls: Size, error: Str = "") {
+  if heard.was_reset { panic("a pause lost an answer") }
+  replies = heard.text.strip_suffix(error) else panic("a pause lost the error")
+  pits = harness.parse_pits(replies, grid)
+  if not pits.all(pit => pit.is_empty()) { panic("a pit in the air isn't empty") }
+  if pits.map(pit => pit.price).sorted() != List.filled_by(calls, i => Money(i + 1)) {
+    panic("each price wasn't answered once")
   }
 }

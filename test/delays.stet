@@ -93,16 +93,12 @@ fn check_repeated_price() {
   client.add("price 0\n".bytes)
   Net.shutdown(client)
 
-  heard = listen(client, first)
-  lines = heard.text.lines()
-  if lines.size != 1 + 5 * 51 { panic("each call wasn't answered once") }
-  if not lines[1].starts_with("pit 0.00 tonnes 0 value 0.00 ") {
-    panic("a repeated price held up another")
-  }
-
-  for reply in lines[1 + 51..].chunks(51) {
-    if not reply[0].starts_with("pit 10.00 tonnes 27500000 value 27500000.00 ")
-        or reply[1..].any(row => row.words().get(25) != "22") {
+  pits = harness.parse_pits(listen(client, first).text, grid)
+  if pits.size != 5 { panic("each call wasn't answered once") }
+  if pits[0].price != 0 or not pits[0].is_empty() { panic("a repeated price held up another") }
+  for pit in pits[1..] {
+    if (pit.price, pit.tonnes, pit.value) != (10, 27_500_000, 27_500_000)
+        or pit.rows.any(row => row[25] != 22) {
       panic("a repeat didn't get its pit")
     }
   }

@@ -3,10 +3,16 @@ import exec
 import net
 import settings
 
+pub type Money = Decimal(2)
+
 pub data Grid { width: Size, length: Size, benches: Size }
 pub data Position { x: Int, y: Int, bench: Int }
-
+pub data Pit { price: Money, tonnes: Int, value: Money, searched: Int, rows: List<List<Int>> }
 pub data Heard { text: Text, was_reset: Bool }
+
+pub fn Pit.is_empty(self) -> Bool {
+  @tonnes == 0 and @value == 0 and @rows.all(row => row.all(depth => depth == 0))
+}
 
 fn server_port() -> net.Port { settings.port("PORT") else panic("PORT isn't set") }
 
@@ -75,4 +81,43 @@ pub const awkward_grid = Grid { width: 20, length: 50, benches: 250 }
 pub fn awkward_upload(blocks: Str = "") -> Text {
   wall = "wall 1 249 north 0.99 east 3.59 south 0.99 west 3.59\n"
   upload(awkward_grid, "spread 1 mining 1 milling 0", wall + blocks, _ => "")
+}
+
+// The replies have to be `ready`, and then nothing but whole pits of this grid.
+pub fn parse_pits(replies: Str, grid: Grid) -> List<Pit> {
+  lines = replies.lines()
+  if lines[0] != "ready {grid.width * grid.length * grid.benches}" {
+    panic("the model was refused")
+  }
+
+  if not replies.ends_with("\n") { panic("a reply was cut off") }
+  lines[1..].chunks(1 + grid.length).map(reply => parse_pit(reply, grid))
+}
+
+fn parse_pit(lines: [Str], grid: Grid) -> Pit {
+  ["pit", price, "tonnes", tonnes, "value", value, "searched", searched] =
+    lines[0].split(' ').list() else panic("a reply isn't a pit")
+
+  rows = lines[1..].map(row => row.split(' ').map(depth => whole(depth)))
+  if rows.map(row => row.size) != List.filled(grid.length, grid.width) {
+    panic("an outline has the wrong shape")
+  }
+
+  Pit {
+    price: money(price),
+    tonnes: whole(tonnes),
+    value: money(value),
+    searched: whole(searched),
+    rows,
+  }
+}
+
+fn money(word: Str) -> Money {
+  if Money.read(word) is some(amount) and word == "{amount}" { return amount }
+  panic("a reply has a bad amount")
+}
+
+fn whole(word: Str) -> Int {
+  if word.to_int() is some(number) and word == "{number}" { return number }
+  panic("a reply has a bad number")
 }

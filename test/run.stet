@@ -2,11 +2,7 @@
 import exec
 import random
 import tasks
-import ./harness { Grid, Position, block, exchange }
-
-type Money = Decimal(2)
-
-data Pit { price: Money, tonnes: Int, value: Money, searched: Int, depths: List<Int> }
+import ./harness { Grid, Money, Pit, Position, block, exchange }
 
 const block_tonnes = 1000
 
@@ -63,9 +59,11 @@ fn check_road() {
   pits = check_deposit(List.filled_by(100, y => "keep {road_x} {y}\n").join(""))
   if pits[39].tonnes == 0 { panic("nothing was dug beside the road") }
   for pit in pits {
-    for column, depth in pit.depths {
-      distance = (column % 100 - road_x).abs()
-      if depth > (10 * distance).ceil_div(12) { panic("a pit digs or undercuts the road") }
+    for row in pit.rows {
+      for x, depth in row {
+        distance = (x - road_x).abs()
+        if depth > (10 * distance).ceil_div(12) { panic("a pit digs or undercuts the road") }
+      }
     }
   }
 }
@@ -83,7 +81,7 @@ fn check_deposit(other_lines: Str) -> List<Pit> {
   })
 
   prices = List.filled_by(40, i => Money(5 + i))
-  pits = ask(upload, 100, prices).sorted_by(pit => pit.price)
+  pits = ask(upload, grid, prices).sorted_by(pit => pit.price)
   if pits.map(pit => pit.price) != prices { panic("each price wasn't answered once") }
   if pits[0].tonnes == pits[39].tonnes { panic("the pit didn't grow") }
   if pits.sum(pit => pit.searched) > 10 * 250_000 { panic("the searches weren't narrowed") }
@@ -91,20 +89,28 @@ fn check_deposit(other_lines: Str) -> List<Pit> {
   for i, pit in pits {
     var tonnes = 0, value: Money = 0
     for (at, metal) in metals {
-      if at.bench >= pit.depths[100 * at.y + at.x] { continue }
+      if at.bench >= pit.rows[at.y][at.x] { continue }
       tonnes += block_tonnes
       value += max(pit.price * metal - Money(8 * block_tonnes), 0) - Money(2 * block_tonnes)
     }
 
     if (tonnes, value) != (pit.tonnes, pit.value) { panic("the totals aren't the outline's") }
-    for column, depth in pit.depths {
-      if i > 0 and depth < pits[i - 1].depths[column] { panic("the pits aren't nested") }
+    if i > 0 and not contains(pit, pits[i - 1]) { panic("the pits aren't nested") }
+  }
+
+  alone = ask(upload, grid, [prices[14]])
+  if alone != [Pit { ..pits[14], searched: 250_000 }] { panic("narrowing changed an answer") }
+  pits
+}
+
+fn contains(outer: Pit, inner: Pit) -> Bool {
+  for y, row in inner.rows {
+    for x, depth in row {
+      if outer.rows[y][x] < depth { return false }
     }
   }
 
-  alone = ask(upload, 100, [prices[14]])
-  if alone != [Pit { ..pits[14], searched: 250_000 }] { panic("narrowing changed an answer") }
-  pits
+  true
 }
 
 // These are within a few hundredths of the flattest, so their sums are nearly the largest.
@@ -126,7 +132,7 @@ fn check_largest_numbers(walls: Str) {
   upload =
     harness.upload(deep_grid, "spread 4 mining 0.01 milling 0", walls, at => richest_block(at))
   prices = List.filled_by(500, i => Money(100_000 - i))
-  pits = ask(upload, 4, prices).sorted_by(pit => -pit.price)
+  pits = ask(upload, deep_grid, prices).sorted_by(pit => -pit.price)
   if pits.map(pit => pit.price) != prices { panic("each price wasn't answered once") }
   if pits[0].value != 24_999_997_500_000_000 { panic("the largest value is wrong") }
   if not pits.all(pit => pit.tonnes == 250_000_000_000) { panic("the largest tonnage is wrong") }
@@ -141,13 +147,13 @@ fn check_one_kept_block() {
     at => if (at.x, at.y) == (0, 0) { "" } else { richest_block(at) },
   )
 
-  pits = ask(upload, 4, [0.01, 1, 99_999.99, 100_000])
-  expected = List.filled_by(1000, column => {
-    (x, y) = (column % 250, column / 250)
-    250.partition_point(bench => (4 * bench).pow(2) < x * x + y * y)
-  })
+  pits = ask(upload, deep_grid, [0.01, 1, 99_999.99, 100_000])
+  expected = List.filled_by(
+    4,
+    y => List.filled_by(250, x => 250.partition_point(bench => (4 * bench).pow(2) < x * x + y * y)),
+  )
 
-  if pits.map(pit => pit.depths) != List.filled(4, expected) {
+  if pits.map(pit => pit.rows) != List.filled(4, expected) {
     panic("a pit isn't all the ore that's clear of the kept block")
   }
 }
@@ -162,8 +168,8 @@ fn check_every_column_kept() {
     at => block(at, tonnes: 1, metal: 1_000_000) + "keep {at.x} {at.y}\n",
   )
 
-  [pit] = ask(upload, 250, [100_000]) else panic("the price wasn't answered once")
-  if pit.value != 0 or pit.depths != List.filled(62_500, 0) { panic("kept rock was dug") }
+  [pit] = ask(upload, grid, [100_000]) else panic("the price wasn't answered once")
+  if not pit.is_empty() { panic("kept rock was dug") }
 }
 
 // Ore at one end pays for waste at the other, so searches are slow and reach high labels.
@@ -179,14 +185,14 @@ fn rising_grade(grid: Grid, spread: Str) -> Text {
 fn check_rising_grade() {
   prices: List<Money> = [0.99, 1, 1.01, 1.02]
   grid = Grid { width: 250, length: 10, benches: 100 }
-  pits = ask(rising_grade(grid, spread: "0.5"), 10, prices)
+  pits = ask(rising_grade(grid, spread: "0.5"), grid, prices)
   if pits.map(pit => pit.price).sorted() != prices { panic("each price wasn't answered once") }
 }
 
 // Four searches run at once under the costliest walls, for one block of ore under air.
 fn check_awkward_walls() {
   upload = harness.awkward_upload("block 10 25 100 1 1\n")
-  pits = ask(upload, 50, [2, 3, 4, 5]).sorted_by(pit => pit.price)
+  pits = ask(upload, harness.awkward_grid, [2, 3, 4, 5]).sorted_by(pit => pit.price)
   if pits.map(pit => pit.value) != [1, 2, 3, 4] { panic("the ore wasn't dug at each price") }
 }
 
@@ -230,26 +236,6 @@ fn check_cut_short() {
   }
 }
 
-fn ask(upload: Str, row_count: Size, prices: [Money]) -> List<Pit> {
-  text = exchange(upload + prices.map(price => "price {price}\n").join(""))
-  lines = text.lines()
-  if lines[0] != "ready 250000" { panic("the model was refused") }
-  lines[1..].chunks(1 + row_count).map(reply => parse_pit(reply))
+fn ask(upload: Str, grid: Grid, prices: [Money]) -> List<Pit> {
+  harness.parse_pits(exchange(upload + prices.map(price => "price {price}\n").join("")), grid)
 }
-
-fn parse_pit(lines: [Str]) -> Pit {
-  ["pit", price, "tonnes", tonnes, "value", value, "searched", searched] =
-    lines[0].words().list() else panic("a reply isn't a pit")
-
-  Pit {
-    price: money(price),
-    tonnes: whole(tonnes),
-    value: money(value),
-    searched: whole(searched),
-    depths: lines[1..].flat_map(row => row.words().map(depth => whole(depth))),
-  }
-}
-
-fn money(word: Str) -> Money { Money.read(word) else panic("a reply has a bad amount") }
-
-fn whole(word: Str) -> Int { word.to_int() else panic("a reply has a bad number") }
