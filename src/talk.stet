@@ -41,6 +41,7 @@ pub fn handle_connection(edit connection: Connection) {
   // Input is only thrown away once the conversation is over, and none is read after that.
   claim converse.calls.size <= 1
   claim before lifetime.wait_to_close(_) { converse failed _ }
+  claim never uses Connection.skip except [Connection.read_line, Connection.read_line_or]
   claim never uses Connection.read_line except [converse]
   claim never uses Connection.read_line_or except [converse]
 
