@@ -21,11 +21,6 @@
   place until its machine has received the last one. An ordinary close looks the same to the server, so
   searches then go on until the next answer or TCP keepalive shows that the client has gone.
 - A client that closes without having sent anything gets no reply.
-- A line may end in LF or CR LF, and has at most 256 bytes. Its words are separated by any spaces or
-  tabs. A number may have a sign and leading zeros. A price, a cost or a spread may also have an
-  exponent, or zeros past its second decimal place.
-- A line that's blank, misspelled or out of place gets an error that gives the form of each line that
-  could have come there.
+- A line that's blank or misspelled, or is of a kind that can't come at that point, gets an error that
+  gives the form of each line that could have.
 - The answers to calls that shared a search are sent one after another, with no others between them.
-- A client that's silent for 30 s partway through a line or an upload is told that it was idle, once its
-  open calls are answered, and is disconnected.

@@ -1,69 +1,130 @@
 # Open Pit Outlines
 
-A TCP server that finds the most valuable open pit in a block model, for several metal prices at
-once. Pits grow as the price rises, so each pit that it finishes narrows the searches still running.
+This is a TCP server for planning an open-pit mine. You upload a model of the ground and ask about
+several metal prices, and for each price it tells you the most valuable pit to dig. Pits grow as the
+price rises, so each pit that it finishes narrows the searches still running.
 
-    stet build
-    tmp/main --listen 127.0.0.1:7070
+## The words that it uses
+- A **model** divides the ground into a box of **blocks**, each with its tonnes of rock and the metal
+  that could be recovered from it. A block with neither is **air**.
+- A **bench** is one horizontal layer of blocks, and a **column** is a vertical stack of them.
+- Every block that's dug costs money to mine. It's then **milled**, at a further cost, to get its metal,
+  or else dumped. Rock that pays to mill is **ore**, and the rest is **waste**.
+- The sides of a pit are its **walls**, which have to slope. A wall's **spread** is how many block widths
+  it steps back for each bench that it rises. So 1 is 45° if blocks are cubes, and 2 is flatter.
+- A block's **cone** is the blocks above it, widening at that spread, which have to be removed first.
+- A pit's **outline** gives the number of benches that are dug in each column.
+- A **call** asks for the best pit at one price. It's **open** until it has been answered.
 
-Here bash sends a cross-section five blocks wide and two deep, with two blocks of ore under waste:
+## Try it
+Build the server and start it. It runs until you press Ctrl-C, so it needs a terminal of its own.
 
-    $ exec 3<>/dev/tcp/127.0.0.1/7070
-    $ cat >&3 <<END
-    model 5 1 2 spread 1 mining 2 milling 8
-    block 0 0 0 100 0
-    block 1 0 0 100 0
-    block 2 0 0 100 0
-    block 3 0 0 100 0
-    block 1 0 1 100 80
-    block 2 0 1 100 40
-    end
-    price 30
-    price 30.01
-    END
-    $ head -5 <&3
-    ready 10
-    pit 30.01 tonnes 600 value 801.20 searched 10
-    1 2 2 1 0
-    pit 30.00 tonnes 400 value 800.00 searched 10
-    1 2 1 0 0
+```sh
+stet build
+tmp/main --listen 127.0.0.1:7070
+```
 
+Paste the rest into bash, in a second terminal. This model is a cross-section five blocks wide and two
+benches deep, with two blocks of ore under waste. `ask` sends its input on a new connection, and prints
+the first five lines that come back.
+
+```sh
+section='model 5 1 2 spread 1 mining 2 milling 8
+block 0 0 0 100 0
+block 1 0 0 100 0
+block 2 0 0 100 0
+block 3 0 0 100 0
+block 1 0 1 100 80
+block 2 0 1 100 40'
+
+ask() { (exec 3<>/dev/tcp/127.0.0.1/7070 && cat >&3 && head -5 <&3); }
+
+ask <<END
+$section
+end
+price 30
+price 30.01
+END
+```
+
+The server accepts the model's ten blocks, and answers each call with a pit's totals and its outline.
 At 30.00 the second block of ore only breaks even, so the smaller pit wins.
 
-Walls can differ by direction and by depth. This line, anywhere between `model` and `end`, makes the
-east wall twice as flat on the top bench:
+```
+ready 10
+pit 30.01 tonnes 600 value 801.20 searched 10
+1 2 2 1 0
+pit 30.00 tonnes 400 value 800.00 searched 10
+1 2 1 0 0
+```
 
-    wall 0 0 north 1 east 2 south 1 west 1
+Walls can differ by direction and by depth. This `wall` line makes the east wall twice as flat on the
+top bench:
 
-The first block of ore then has to uncover the second, which becomes worth digging at 30.00:
+```sh
+ask <<END
+$section
+wall 0 0 north 1 east 2 south 1 west 1
+end
+price 30
+price 30.01
+END
+```
 
-    pit 30.00 tonnes 600 value 800.00 searched 10
-    1 2 2 1 1
+The first block of ore then has to uncover the second, which becomes worth digging at 30.00 too:
 
-Ground that can't be mined, such as a road, is kept a column at a time. Send this in place of the wall:
+```
+ready 10
+pit 30.01 tonnes 600 value 801.20 searched 10
+1 2 2 1 1
+pit 30.00 tonnes 600 value 800.00 searched 10
+1 2 2 1 1
+```
 
-    keep 3 0
+Ground that can't be mined, such as a road, is **kept** a column at a time:
+
+```sh
+ask <<END
+$section
+keep 3 0
+end
+price 30
+price 30.01
+END
+```
 
 The second block of ore can't be uncovered without that column's rock, so it stays at any price:
 
-    pit 30.01 tonnes 400 value 800.80 searched 10
-    1 2 1 0 0
+```
+ready 10
+pit 30.01 tonnes 400 value 800.80 searched 10
+1 2 1 0 0
+pit 30.00 tonnes 400 value 800.00 searched 10
+1 2 1 0 0
+```
 
 ## The protocol
 A connection sends one model, and then its calls. Everything is lines of text. There's no sign-in
 or encryption, and nothing is saved: a model belongs to its connection, and goes when that closes.
 
+### What a client sends
 | The client sends | Meaning |
 |-|-|
-| `model WIDTH LENGTH BENCHES spread S mining M milling P` | The model's size in blocks: up to 250 on a side, and 250,000 in all. The pit's wall steps back S block widths for each bench, from 0.01 to 4, so 1 is 45° if blocks are cubes. That holds all round, on each bench that no `wall` line covers. M and P are costs for a tonne, up to 10,000. |
-| `block X Y BENCH TONNES METAL` | One block, in any order. Coordinates start at 0, and bench 0 is the top. Tonnes and recoverable metal are whole numbers up to 1,000,000. A block that's left out is air. |
-| `wall FIRST LAST north N east E south S west W` | The spread of each side of the pit on benches FIRST to LAST, both included, from 0.01 to 4. East is rising X and north is rising Y. Walls may come in any order among the blocks. FIRST can't be greater than LAST, both have to be in the model, and no bench may be covered twice. |
+| `model WIDTH LENGTH BENCHES spread S mining M milling P` | This begins the upload. A model has up to 250 blocks on a side, and 250,000 in all. S is the spread, from 0.01 to 4, all round the pit on each bench that no `wall` line covers. M and P are the costs of mining and milling a tonne, up to 10,000. |
+| `block X Y BENCH TONNES METAL` | This gives one block, and blocks may come in any order. Coordinates start at 0, and bench 0 is the top. Tonnes and recoverable metal are whole numbers up to 1,000,000. A block that's left out is air. |
+| `wall FIRST LAST north N east E south S west W` | This sets the spread of each side of the pit on benches FIRST to LAST, both included, from 0.01 to 4. East is rising X and north is rising Y. Walls may come in any order among the blocks. FIRST can't be greater than LAST, both have to be in the model, and no bench may be covered twice. |
 | `keep X Y` | The rock in this column stays in the ground, on every bench, however rich it is. The column has to be in the model. Any number of these may come in any order among the blocks and walls, and keeping a column again changes nothing. |
-| `end` | Ends the upload. The server replies `ready BLOCKS`, which counts air and kept rock too. |
-| `price PRICE` | Opens a call, at a price of up to 100,000 for a unit of metal. There's no need to wait for one call before opening the next. A connection may open 500. |
+| `end` | This ends the upload. The server replies `ready BLOCKS`, which counts air and kept rock too. |
+| `price PRICE` | This opens a call, at a price of up to 100,000 for a unit of metal. There's no need to wait for one call before opening the next. A connection may open 500. |
 
-Prices, costs and spreads have up to two decimal places, and nothing is ever rounded. A block is
-milled or dumped, whichever pays, so it's worth `max(METAL × PRICE − TONNES × P, 0) − TONNES × M`.
+A line has at most 256 bytes before its LF or CR LF, and its words are separated by any spaces or tabs.
+A number may have a sign and leading zeros. Prices, costs and spreads have up to two decimal places,
+and nothing is ever rounded. Only they may have an exponent, or zeros past the second decimal place.
+
+### Which pit is best
+A block is milled or dumped, whichever pays, so it's worth
+`max(METAL × PRICE − TONNES × P, 0) − TONNES × M`. The best pit is the one whose blocks are worth the
+most together, and the smaller one if there's a tie.
 
 Digging a block means digging its cone. Take another block on a higher bench, DX widths east or west
 of it and DY north or south. Add up the spreads from that bench down to the one just above the lower
@@ -80,6 +141,7 @@ outline can count the air above its rock.
 Ground outside the model is ignored, so a single row of blocks works as a cross-section. A pit that
 touches a side has no wall there, and its model should be made wider.
 
+### Answers and errors
 Calls are answered as they finish, each by `pit PRICE tonnes T value V searched N` and then its
 outline. That's a line for each Y, which gives the number of benches dug at each X, air included. N
 is how many blocks the other calls' pits had left to search, and is the only part that depends on
@@ -92,26 +154,44 @@ may hold up a fifth.
 A bad line gets `error line NUMBER: WHY` once the open calls are answered, and closes the
 connection. So does input that's cut short, by ending partway through a line or before the upload's
 `end`. Every line needs its newline, even the last, since `price 2` could be the start of `price 25`.
-Ten idle minutes or a full server gets `error WHY`.
+A client that finds the server full gets `error WHY`.
 
-Reading gets ten minutes too. A shorter pause loses nothing, and a client that holds up its answers
-for that long is reset. The server can't always tell a very slow reader from one that has stopped,
-because the client's machine only reports what's been read in steps, of up to about 360 KB. So read
-at least that much in every ten minutes, which is 600 bytes a second. Answers that have reached that
-machine count as read, so the ten idle minutes start when the last one gets there.
+### Time limits
+| Limit | What it applies to | What happens after it |
+|-|-|-|
+| 10 minutes | A client is idle, before its upload or with no call open. | It gets `error WHY`, and is disconnected. |
+| 30 seconds | A client is silent partway through a line or an upload. | Its open calls are answered, and it's then treated as idle for too long. |
+| 10 minutes | A client holds up its answers by not reading. | It's reset. A shorter pause loses nothing. |
+| 5 seconds | A new client hasn't sent its first line. | It can lose its place to a newcomer, if the server is full. |
+| About 3 seconds | Calls are open when a shutdown begins. | A connection whose calls are still open is reset. |
 
-SIGTERM or Ctrl-C shuts the server down, and gives open calls about three seconds. A connection whose
-calls are then cut off is reset, with no error line, so that it can't be taken for one that was
-answered in full. Any other gets `error WHY`, unless it has already closed its sending side.
+A call has no time limit, and a client that's waiting for an answer isn't idle. Answers that have
+reached the client's machine count as read, so the ten idle minutes start when the last one gets there.
+
+The server can't always tell a very slow reader from one that has stopped, because the client's machine
+only reports what's been read in steps, of up to about 360 KB. So read at least that much in every ten
+minutes, which is 600 bytes a second.
+
+### Stopping the server
+SIGTERM or Ctrl-C shuts the server down. A connection whose calls are cut off is reset, with no error
+line, so that it can't be taken for one that was answered in full. Any other gets `error WHY`, unless it
+has already closed its sending side.
 
 The server carries on after SIGHUP, even if its terminal has gone. SIGKILL ends it with no warning, as
 Ctrl-C does during a shutdown. A client can then only tell that it was cut off by counting its answers.
 
-A call has no time limit. There's no quota or eviction either, since the server is for one trusted
-team. Each connection is allowed the memory of the largest model, so 24 GB holds 75 of them. Only a
-client that hasn't sent its first line within 5 s can lose its place to a newcomer.
+## Time and memory to plan for
+On four cores, 40 prices for one ore body in 250,000 blocks take about 2 s. Ask them together on one
+connection, since they took 24 s with a connection each. Other deposits can take much longer. Scattered
+ore took 35 s for 500 prices, awkward walls took 97 s for eight, and a deep model took over a minute for
+one. Such walls can also take over a second to accept, while other clients go on being served.
+
+A connection has taken up to about 175 MB. The server allows for the largest model on each, so 24 GB
+holds 75 of them. It's meant for one trusted team, so there's no quota, and a client that has sent its
+first line never loses its place to a newcomer.
 
 ## How it works
+- src/model.stet collects an upload, and makes a model of it.
 - src/cone.stet says what's in a block's cone, and finds the steps from each bench that a search needs.
 - src/search.stet, src/forest.stet and src/root_queues.stet find a maximum flow by Hochbaum's
   pseudoflow algorithm. To a search, kept rock costs more than any model is worth.
@@ -124,21 +204,8 @@ client that hasn't sent its first line within 5 s can lose its place to a newcom
 - src/rules.stet states the rules for the proofs, and src/wire.stet what the protocol's text means.
   Most lemmas are in src/proofs/.
 
-On four cores, 40 prices for an ore body in 249,600 blocks took 1.8 s, against 24 s with each on a
-connection of its own. 500 prices on scattered ore at the widest spread took 35 s. The slowest case
-tried took over a minute for one price: 31 × 32 × 250 blocks at a spread of 0.7, with a grade that
-rises evenly from side to side. The most memory that a connection took was about 175 MB.
-
-With three `wall` lines, 40 prices for an ore body in 250,000 blocks took 1 s. The slowest walls tried
-have spreads of 0.99 north and south, and nearly 4 east and west. They made that 6 s, and eight prices
-on scattered ore in 50 × 50 × 100 blocks took 97 s. On 250 benches, accepting the model then takes
-over a second, during which other connections go on being served.
-
-With a road across the middle of an ore body in 250,000 blocks, 40 prices took 0.3 s, against 0.6 s
-without it.
-
 ## What's proved, and what's tested
-**Checked on every call, by a check that's proved.** The search itself isn't proved, so each pit that it
+**Each pit is checked on every call, by a check that's proved.** The search itself isn't proved, so each pit that it
 finds is checked before it's sent. If one failed, its connection would be dropped and the fault logged.
 A pit that passes is proved to keep these rules, for the model that its own connection uploaded:
 - Every block in a dug block's cone is dug, by the model's walls.
@@ -149,7 +216,7 @@ A pit that passes is proved to keep these rules, for the model that its own conn
 - Making walls flatter, with nothing else changed, never gives a pit that's worth more.
 - It makes a profit, unless it's empty.
 
-**Proved.**
+**These are proved:**
 - No pit is sent that breaks any of those rules.
 - A model that's accepted is the one that was uploaded, in whatever order its lines came and however
   its bytes were split. It has the size, costs, blocks, walls and kept columns that were sent, and no
@@ -163,6 +230,7 @@ A pit that passes is proved to keep these rules, for the model that its own conn
 - A pit's value and tonnage are the exact sums over the blocks inside its outline, and can't overflow.
 - A reply spells out its pit's price, tonnage, value and depths exactly.
 - After the upload, no line that's been read is skipped, changed or acted on twice.
+- No input is thrown away unread until the connection is closing, and no line is read after that.
 - Each price that's accepted opens one call, and no call is answered twice or at another price.
 - A connection never runs two searches at once for one price, and a pit that's found answers all of its
   open calls at that price.
@@ -173,32 +241,30 @@ A pit that passes is proved to keep these rules, for the model that its own conn
 - Searching stops, after the round that's under way, once a connection is known to be reset. An
   ordinary close isn't a reset, so searches can go on after one.
 
-**Where the proofs stop.** They cover the server from the bytes that it has read to the bytes that it
+**The proofs have limits.** They cover the server from the bytes that it has read to the bytes that it
 hands over to be sent, and rely on Stet's libraries for lines and numbers. "Valid" means within the
 limits that are written in the code. The proofs don't say that an answer ever comes, or how soon. Nor
 do they say that a connection is broken off only for the reasons above, or that `searched` is right.
 
-**Only tested.**
-- That searches finish and pass the check. They're compared with trying every set of blocks, and with
-  the graph library's maximum flow, with and without walls and kept columns.
-- That finished pits really do shrink the other searches, and that repeating an open price delays no
-  other search.
-- That other clients are answered within a quarter of a second while a model is accepted.
-  test/delays.stet times that on the built server.
-- That the limits on numbers and lines are as documented.
-- That the calls' bytes are cut into the right lines, however they were split.
-- That a lost client's place goes to the next, and that a search's memory is in proportion to its
-  blocks.
-- That walls and kept columns leave a connection enough memory. test/run.stet sends the costliest walls
-  that were found, and keeps every column of the widest model.
-- Error messages and their line numbers, including those for input that's cut short at any byte.
-- The time limits: ten idle minutes, which don't run while a client waits for an answer, 30 s partway
-  through a line or an upload, and ten minutes without reading. These use a simulated clock.
-- That shorter pauses in reading lose nothing, however the input ends. slow/pauses.stet also tries them
-  on the real clock, and is run by hand.
-- A full server, SIGHUP, and a shutdown with calls or an upload open. test/shutdown.stet also stops the
-  built server, and closes its terminal, in the middle of its work.
-- That the largest numbers don't overflow in a search or in its flow's check, which is also checked at
-  run time. test/run.stet sends them, and the largest models, through the built server.
+**These are only tested:**
+- Searches finish and pass the check. They're compared with trying every set of blocks, and with the
+  graph library's maximum flow, with and without walls and kept columns.
+- Finished pits really do shrink the other searches, and repeating an open price delays no other search.
+- Other clients are answered within a quarter of a second while a model is accepted. test/delays.stet
+  times that on the built server.
+- The limits on numbers and lines are as documented.
+- The calls' bytes are cut into the right lines, however they were split.
+- A lost client's place goes to the next, and a search's memory is in proportion to its blocks.
+- Walls and kept columns leave a connection enough memory. test/run.stet sends the costliest walls that
+  were found, and keeps every column of the widest model.
+- Error messages and their line numbers are right, even for input that's cut short at any byte.
+- The time limits hold, on a simulated clock.
+- Shorter pauses in reading lose nothing, however the input ends. slow/pauses.stet also tries them on
+  the real clock, and is run by hand.
+- A full server, SIGHUP, and a shutdown with calls or an upload open are handled as described.
+  test/shutdown.stet also stops the built server, and closes its terminal, in the middle of its work.
+- The largest numbers don't overflow in a search or in its flow's check, which is also checked at run
+  time. test/run.stet sends them, and the largest models, through the built server.
 
-Other times, and a connection's peak memory, were only measured by hand.
+Other times, and a connection's peak memory, were only measured by hand. `stet prove` checks the proofs,
+and `stet test --scripts` runs the tests.
